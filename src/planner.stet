@@ -1,0 +1,110 @@
+// Chooses what to ask for next. It looks only at the map, so a run that follows a crash plans in
+// the same way as one that was never interrupted.
+import ./block_map { BlockMap }
+import ./tape { BlockCount, Span }
+
+// The kinds of pass, from the likeliest to give data to the least.
+pub type Pass =
+  | sweep
+  | edges
+  | inside
+  | retry(attempts: u8)  // The blocks that have been charged just this many times.
+
+pub Pass is Shown {
+  fn text(self) -> LogLine {
+    match self {
+      :sweep => "easy stretches"
+      :edges => "edges of bad areas"
+      :inside => "insides of bad areas"
+      :retry(attempts) => "retries, attempt {Int(attempts) + 1}"
+    }
+  }
+}
+
+// `stretch` is the most blocks that one attempt may ask for.
+pub fn next_pass(map: BlockMap, stretch: BlockCount) -> Pass? {
+  // We give up only when every block is confirmed or out of allowance.
+  claim (result is none) == every at in 0..map.blocks.size { not map.is_wanted(at) }
+
+  fewest = try fewest_attempts(map)
+  for pass in [Pass.sweep, Pass.edges, Pass.inside] {
+    if pass.next_span(map, stretch, none) is not none { return pass }
+  }
+
+  :retry(fewest)
+}
+
+fn fewest_attempts(map: BlockMap) -> u8? {
+  var fewest: u8? = none
+  for at, block in map.blocks {
+    if map.is_wanted(at) { fewest = min(block.attempts, fewest else block.attempts) }
+  }
+
+  fewest
+}
+
+// Returns the attempt that follows `previous` in this pass, or none if the pass is over.
+pub fn Pass.next_span(self, map: BlockMap, stretch: BlockCount, previous: Span?) -> Span? {
+  claim if result is some(span) { span.count <= stretch and is_sparing(map, span) }
+
+  from = match previous {
+    none => 0
+    // Looking one block back lets the far edge of a bad area be worked inward.
+    some(span) if self is :edges => max(span.first - 1, 0)
+    some(span) => span.first
+  }
+
+  first = try @find_start(map, stretch, from)
+
+  var count = 1
+  if self is :sweep {
+    while count < stretch and can_follow(map, first + count) { count += 1 }
+  }
+
+  Span { first, count }
+}
+
+// The span asks for nothing that's saved or out of allowance. And since a reader may stop at a bad
+// block, no block's last attempt is spent behind another one.
+spec fn is_sparing(map: BlockMap, span: Span) -> Bool {
+  span.first + span.count <= map.blocks.size and every at in span.first..span.first + span.count {
+    attempts_left = map.allowance - map.blocks[at].attempts
+    map.blocks[at].state is not :confirmed and attempts_left >= if at == span.first { 1 } else { 2 }
+  }
+}
+
+fn Pass.find_start(self, map: BlockMap, stretch: BlockCount, from: Size) -> Size? {
+  claim if result is some(at) { map.is_wanted(at) }
+
+  // Damage tends to spread, so a sweep leaves alone the stretch that begins at a troubled block.
+  var clear_from = 0
+  for at in from..map.blocks.size {
+    block = map.blocks[at]
+    match block.state {
+      :failed | :doubtful => clear_from = at + stretch
+      :confirmed => clear_from = at
+      :unreached => {}
+    }
+
+    belongs = match self {
+      :sweep => block.attempts == 0 and at >= clear_from
+      :edges => block.state is :unreached and is_edge(map, at)
+      :inside => block.state is :unreached
+      :retry(attempts) => block.attempts == attempts
+    }
+
+    if belongs and map.is_wanted(at) { return at }
+  }
+
+  none
+}
+
+fn is_edge(map: BlockMap, at: Size) -> Bool {
+  map.is_confirmed(at - 1) or map.is_confirmed(at + 1) or at == map.blocks.size - 1
+}
+
+// A block that follows another in a span may be charged without being reached. It runs that risk
+// only once, and only if it has another attempt to fall back on.
+fn can_follow(map: BlockMap, at: Int) -> Bool {
+  map.is_wanted(at) and map.blocks[at].attempts == 0 and map.allowance > 1
+}
