@@ -1,4 +1,5 @@
 // The words that the rest of the program uses for a tape and what's read from it.
+import bytes { Bytes }
 
 // A SCSI tape drive has 32 bits for a block's number, and 24 for its size.
 pub const max_blocks = 1 << 32
@@ -15,6 +16,7 @@ pub data Tape { blocks: BlockCount, block_size: BlockSize, allowance: Allowance 
 
 // Consecutive blocks, such as those that one attempt asks for.
 pub data Span { first: BlockNumber, count: BlockCount }
+pub Span is Bytes
 
 pub fn Span.end(self) -> Int { @first + @count }
 

@@ -1,0 +1,95 @@
+// A capture's state, and the journal records that change it. A run and a recovery apply the same
+// records in the same way.
+import bytes { Bytes }
+import ./block_map { BlockMap, Run }
+import ./tape { Reading, Span, Tape }
+
+pub type Record =
+  | snapshot(tape: Tape, runs: List<Run>)  // A journal begins with one of these.
+  | charged(Span)                          // The reader is about to start.
+  | delivered(List<Reading>)               // The reader has printed these.
+  | saved                                  // All that was delivered is in the image and readings/.
+
+pub Record is Bytes { is_saved = true }
+
+pub type Ledger {
+  pub readonly tape: Tape,
+  pub readonly map: BlockMap,
+  // The readings that only the journal is known to hold. The map doesn't count them yet.
+  pub readonly unsaved: List<Reading> = [],
+}
+  // Nothing that's waiting to be written could land on a confirmed block, or on another reading.
+  claim every reading in @unsaved {
+    reading.block < @map.blocks.size
+      and @map.blocks[reading.block].state is not :confirmed
+      and reading.bytes.size == if reading.verdict is :bad { 0 } else { @tape.block_size }
+  }
+  claim every at in 1..@unsaved.size { @unsaved[at - 1].block < @unsaved[at].block }
+
+// Applies a journal's next record. Returns false if it makes no sense there.
+pub fn replay(edit ledger: Ledger?, encoded: [u8]) -> Bool {
+  record = bytes.try_decode<Record>(encoded) else return false
+  if edit ledger is some(begun) { return begun.apply(record) }
+
+  :snapshot(shape, runs) = record else return false
+  map = BlockMap.from_runs(shape.allowance, runs) else return false
+  if map.blocks.size != shape.blocks { return false }
+  ledger = Ledger { tape: shape, map }
+  true
+}
+
+pub fn Ledger.snapshot(self) -> Record {
+  require @unsaved.is_empty()
+
+  :snapshot(@tape, @map.runs())
+}
+
+// Returns false if the record can't follow the earlier ones.
+pub fn Ledger.apply(edit self, record: Record) -> Bool {
+  // A block is only confirmed by a good reading of it that has been saved.
+  claim every at in 0..@map.blocks.size {
+    if @map.is_confirmed(at) and not (old @map).is_confirmed(at) {
+      record is :saved and has_good_reading(old @unsaved, at)
+    }
+  }
+
+  // A confirmed block stays confirmed, and no charge is refunded.
+  claim @map.blocks.size == (old @map).blocks.size
+  claim every at in 0..@map.blocks.size {
+    @map.blocks[at].attempts >= (old @map).blocks[at].attempts
+      and (@map.is_confirmed(at) or not (old @map).is_confirmed(at))
+  }
+
+  match record {
+    :snapshot(_, _) => false
+    :charged(span) => @unsaved.is_empty() and @map.charge(span)
+    :delivered(readings) => {
+      for reading in readings {
+        if not @accept(reading) { return false }
+      }
+
+      true
+    }
+    :saved => {
+      saved = replace(edit @unsaved, [])
+      for reading in saved { @map.note(reading.block, reading.verdict) }
+      true
+    }
+  }
+}
+
+spec fn has_good_reading(readings: [Reading], block: Int) -> Bool {
+  any reading in readings { reading.block == block and reading.verdict is :good }
+}
+
+fn Ledger.accept(edit self, reading: Reading) -> Bool {
+  block = @map.blocks.get(reading.block) else return false
+  if block.attempts == 0 or block.state is :confirmed { return false }
+  if @unsaved.last() is some(previous) and previous.block >= reading.block { return false }
+
+  size = if reading.verdict is :bad { 0 } else { @tape.block_size }
+  if reading.bytes.size != size { return false }
+
+  @unsaved.push(reading)
+  true
+}

@@ -1,0 +1,47 @@
+import ./block_map { Block }
+import ./tape { Verdict }
+
+const shape = Tape { blocks: 3, block_size: 2, allowance: 2 }
+
+fn blank(count: tape.BlockCount = 3) -> Record {
+  :snapshot(shape, [Run { count, block: Block {} }])
+}
+
+fn charged(first: tape.BlockNumber) -> Record { :charged(Span { first, count: 1 }) }
+
+fn delivered(block: tape.BlockNumber, verdict: Verdict, text: Str = "ab") -> Record {
+  :delivered([Reading { block, verdict, bytes: text.bytes }])
+}
+
+fn replayed(records: [Record]) -> Ledger? {
+  var ledger: Ledger? = none
+  for record in records {
+    if not replay(edit ledger, bytes.encode(record)) { return none }
+  }
+
+  ledger
+}
+
+test "a good reading confirms its block only once it's saved" {
+  expect replayed([blank(), charged(1), delivered(1, :good)])?.map.is_confirmed(1) == false
+  expect replayed([blank(), charged(1), delivered(1, :good), :saved])?.map.is_confirmed(1) == true
+}
+
+test "a snapshot stands for the records before it" {
+  ledger = replayed([blank(), charged(1), delivered(1, :doubtful), :saved, charged(2)])
+    else panic("the records are in order")
+  expect replayed([ledger.snapshot()]) == ledger
+}
+
+test "a journal that breaks a rule is refused" {
+  expect replayed([charged(1)]) is none
+  expect replayed([blank(2)]) is none
+  expect replayed([blank(), charged(1), blank()]) is none
+  expect replayed([blank(), charged(1), charged(1), charged(1)]) is none
+  expect replayed([blank(), delivered(1, :good)]) is none
+  expect replayed([blank(), charged(1), delivered(1, :good, "abc")]) is none
+  expect replayed([blank(), charged(1), delivered(1, :good), charged(1)]) is none
+  expect replayed([blank(), charged(1), delivered(1, :good), delivered(1, :doubtful)]) is none
+  expect replayed([blank(), charged(1), delivered(1, :good), :saved, delivered(1, :doubtful)])
+    is none
+}
