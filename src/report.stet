@@ -1,0 +1,57 @@
+// Describes a map for people.
+import ./block_map { BlockMap, State }
+import ./tape { Span }
+
+type Standing = confirmed | doubtful | missing
+
+table standing(state: State) -> Standing {
+  :confirmed            => :confirmed
+  :doubtful             => :doubtful
+  :unreached or :failed => :missing
+}
+
+pub data Totals { confirmed: Int, doubtful: Int, missing: Int, out_of_allowance: Int }
+
+pub fn totals(map: BlockMap) -> Totals {
+  // Every block is counted once, and only a confirmed one is counted as confirmed.
+  claim result.confirmed + result.doubtful + result.missing == map.blocks.size
+  claim result.confirmed == map.blocks.count(block => block.state is :confirmed)
+
+  var confirmed = 0, doubtful = 0, missing = 0, out_of_allowance = 0
+  for block in map.blocks {
+    match standing(block.state) {
+      :confirmed => confirmed += 1
+      :doubtful => doubtful += 1
+      :missing => missing += 1
+    }
+
+    if block.state is not :confirmed and block.attempts == map.allowance { out_of_allowance += 1 }
+  }
+
+  Totals { confirmed, doubtful, missing, out_of_allowance }
+}
+
+pub Totals is Shown {
+  fn text(self) -> LogLine {
+    "{@confirmed} confirmed, {@doubtful} doubtful, {@missing} missing ({@out_of_allowance} out of allowance)"
+  }
+}
+
+// A row for each range of blocks that have the same standing and charges, and then the totals.
+pub fn full(map: BlockMap) -> Text {
+  var text = "state      attempts  blocks\n", first = 0
+  for at, block in map.blocks {
+    if map.blocks.get(at + 1) is some(next)
+        and next.attempts == block.attempts
+        and standing(next.state) == standing(block.state) {
+      continue
+    }
+
+    attempts = "{block.attempts}/{map.allowance}"
+    span = Span { first, count: at + 1 - first }
+    text += "{standing(block.state).name.pad_end(9)}  {attempts.pad_end(8)}  {span}\n"
+    first = at + 1
+  }
+
+  text + "{totals(map)}"
+}
