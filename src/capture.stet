@@ -2,14 +2,21 @@
 //
 //     map.0, map.1   the journal
 //     image          the sparse output file
+//     readings/B.N   the doubtful reading that block B gave at its Nth attempt
+//
+// A reading goes to the journal first. So if a crash interrupts its saving, the next run finishes
+// that from the journal, and the tape isn't read again.
 import bytes
 import io
 import server/wal
 import ./block_map { Block, Run }
 import ./ledger { Ledger, Record, replay }
-import ./tape { Tape }
+import ./tape { Reading, Span, Tape }
 
 const journal_name = "map"
+
+// A long attempt's readings are saved whenever this many bytes of them are waiting.
+const batch_bytes = 4 << 20
 
 pub table Refusal | message: LogLine {
   not_set_up      | "there's no capture in that folder, so run init first"
@@ -67,4 +74,82 @@ fn check_image(folder: Path, shape: Tape) {
   if io.stat("{folder}/image")?.size != shape.blocks * shape.block_size {
     fail Refusal.image_changed
   }
+}
+
+// An open capture. After any failure its ledger may be ahead of the disk, so the run has to end.
+pub unique type Capture {
+  folder: Path,
+  journal: wal.BlockingLog,
+  pub readonly lock: io.Lock,
+  pub readonly ledger: Ledger,
+}
+
+// Locks the capture, and finishes whatever saving a crash interrupted.
+pub fn open(folder: Path) -> Capture {
+  held = lock(folder)
+
+  // Opening a journal would create one, in what may be the wrong folder.
+  if not io.exists("{folder}/map.0") and not io.exists("{folder}/map.1") { fail Refusal.not_set_up }
+
+  var state: Ledger? = none
+  var journal = wal.open_blocking(folder, journal_name, record => replay(edit state, record))
+  found = state else fail Refusal.not_set_up
+  if has_begun(found) { check_image(folder, found.tape) } else { make_image(folder, found.tape) }
+
+  // A snapshot looks at every block, so a long tape has them less often.
+  journal.set_checkpoint_size(max(batch_bytes, found.tape.blocks))
+
+  var opened = Capture { folder, journal, lock: held, ledger: found }
+  opened.save()
+  opened
+}
+
+fn make_image(folder: Path, shape: Tape) {
+  image = io.open_to_write("{folder}/image")
+  image.resize(shape.blocks * shape.block_size)
+  image.sync()
+}
+
+// The record is on the disk when this returns.
+fn Capture.record(edit self, record: Record) {
+  if not @ledger.apply(record) { panic("a run only makes records that its ledger allows") }
+  @journal.append(bytes.encode(record))
+}
+
+pub fn Capture.charge(edit self, span: Span) { @record(:charged(span)) }
+
+pub fn Capture.deliver(edit self, take readings: List<Reading>) {
+  if readings.is_empty() { return }
+  @record(:delivered(readings))
+  if @ledger.unsaved.size * @ledger.tape.block_size >= batch_bytes { @save() }
+}
+
+// Moves the delivered readings to the image and readings/, and only then counts them in the map.
+pub fn Capture.save(edit self) {
+  if @ledger.unsaved.is_empty() { return }
+  write_unsaved(@folder, @ledger)
+  @record(:saved)
+  @journal.checkpoint_if_due(put => put(bytes.encode(@ledger.snapshot())))
+}
+
+// It's safe to repeat this after a crash, since it writes the same bytes to the same places.
+fn write_unsaved(folder: Path, state: Ledger) {
+  // The image is opened each time, so that we notice if it has been removed during the run.
+  check_image(folder, state.tape)
+  image = io.open_to_write("{folder}/image", create: false)
+  for reading in state.unsaved {
+    if reading.verdict is :bad { continue }
+    if reading.verdict is :doubtful {
+      keep_reading(folder, reading, state.map.blocks[reading.block].attempts)
+    }
+
+    image.write_at(reading.block * state.tape.block_size, reading.bytes)
+  }
+
+  image.sync()
+}
+
+fn keep_reading(folder: Path, reading: Reading, attempt: u8) {
+  io.make_folders("{folder}/readings")
+  io.save("{folder}/readings/{reading.block}.{attempt}", reading.bytes)
 }
