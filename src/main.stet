@@ -1,13 +1,17 @@
 import cli
 import io
 import ./capture
+import ./reader { Reader }
 import ./report
+import ./session
 import ./tape { Allowance, BlockCount, BlockSize, Tape }
 
 // Captures a fragile tape. Each read is charged in advance, and a saved block is never read again.
 type Action =
   | init(folder: cli.File, InitOptions)  // set up a folder for one tape
-  | report(folder: cli.File)             // list the confirmed, doubtful and missing blocks
+  // read the tape, or go on reading it
+  | capture(folder: cli.File, reader_args: List<Text>, CaptureOptions)
+  | report(folder: cli.File)  // list the confirmed, doubtful and missing blocks
 
 data InitOptions {
   blocks: BlockCount,        // how many blocks the tape has
@@ -15,13 +19,38 @@ data InitOptions {
   allowance: Allowance = 4,  // how many attempts a block may ever be charged
 }
 
+data CaptureOptions {
+  reader: cli.Setting,                    // run as: READER [READER_ARGS] FIRST COUNT BLOCK_SIZE
+  stretch: BlockCount = default_stretch,  // the most blocks to ask for in one attempt
+  passes: PassCount?,                     // stop after this many passes
+  timeout: Timeout?,                      // stop if one attempt takes longer than this
+}
+
+type PassCount = Int where it >= 0
+type Timeout = Duration where it > 0s
+
 Action is cli.Cli
+
+const default_stretch = 64
+const incomplete_exit_code = 3
+
+fn run_capture(folder: Path, drive: Reader, options: CaptureOptions) -> u8 {
+  totals =
+    session.run(folder, drive, session.Limits { stretch: options.stretch, passes: options.passes })
+  Console.print("{totals}")
+  if totals.doubtful + totals.missing == 0 { 0 } else { incomplete_exit_code }
+}
 
 fn run(action: Action) -> u8 {
   match action {
     :init(folder, options) => {
       InitOptions { blocks, block_size, allowance } = options
       capture.create(folder.path(), Tape { blocks, block_size, allowance })
+    }
+    :capture(folder, arguments, options) => {
+      timeout = options.timeout else forever
+      drive = Reader { program: options.reader.setting(), arguments, timeout }
+      return run_capture(folder.path(), drive, options)
     }
     :report(folder) => Console.print(report.full(capture.inspect(folder.path()).map))
   }

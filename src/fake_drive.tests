@@ -1,0 +1,61 @@
+// A tape and its reader, for the tests that run main. The tape remembers what was asked of it,
+// whatever happens to the machine.
+import io
+import tasks
+import ./tape { Span }
+
+pub port Drive {
+  ask(span: Span)
+  read(block: Int) -> Int
+}
+
+pub shared type FakeDrive { pub requests: List<Span> = [], pub reads: Map<Int, Int> = Map() }
+
+pub FakeDrive is Drive {
+  fn ask(edit self, span: Span) { @requests.push(span) }
+
+  // Returns how many times the block has now been read.
+  fn read(edit self, block: Int) -> Int {
+    @reads.increment(block)
+    @reads[block]
+  }
+}
+
+// The reader's first argument draws the tape, whose blocks have four bytes and take a second each:
+//
+//     .  good      ?  doubtful, and different each time    !  the reader exits with 5
+//     x  bad       3  doubtful until its third reading     z  the reader hangs
+//     g  garbled   q  the reader quits with no word
+pub fn reader() -> u8 {
+  [picture, first, count, _] = Env.args() else panic("the reader takes four arguments")
+  span = Span { first: number(first), count: number(count) }
+  Drive.ask(span)
+  for block in span.first..span.end() {
+    _ = tasks.sleep(1s)
+    times = Drive.read(block)
+    match picture[block] {
+      'x' => {
+        print("bad {block}\n")
+        break
+      }
+      '?' => print("doubtful {block}\n?{block}.{times}end\n")
+      '3' if times < 3 => print("doubtful {block}\n?{block}.{times}end\n")
+      'g' => print("dd: 1+0 records in\n")
+      'q' => break
+      '!' => return 5
+      'z' => { _ = tasks.sleep(24h) }
+      else => print("good {block}\n{contents(block)}end\n")
+    }
+  }
+
+  0
+}
+
+pub fn contents(block: Int) -> Text { "<{block.zero_pad(2)}>" }
+
+fn number(argument: Str) -> Int { argument.to_int() else panic("not a number: {argument}") }
+
+// The output is closed if the tool has been killed.
+fn print(text: Str) {
+  io.write_stdout(text) catch _ {}
+}

@@ -1,0 +1,90 @@
+// Runs the user's reader command. This is the only module that can move the tape.
+import exec
+import system
+import ./answer { Answer }
+import ./capture { Capture }
+import ./tape { Reading, Span }
+
+pub data Reader { program: Setting, arguments: List<Text>, timeout: Duration }
+
+// Something is wrong with the reader or the drive, and not just with a block. It ends the run,
+// since each further attempt would be charged and might give nothing.
+pub data Broken { reason: LogLine }
+
+pub Broken is Shown {
+  fn text(self) -> LogLine { @reason }
+}
+
+// How long a reader has to leave the drive in order, between SIGTERM and SIGKILL.
+const grace = 10s
+
+// Charges the span, reads it and saves whatever that gave, even if the reader then broke.
+pub fn Reader.attempt(self, edit target: Capture, span: Span) {
+  // A mistyped command shouldn't cost an attempt.
+  exec.check_exists(exec.any_program(@program)) catch e {
+    fail Broken { reason: "the reader can't be run: {e}" }
+  }
+
+  target.charge(span)
+  problem = @read(edit target, span)
+  target.save()
+  if problem is some(reason) {
+    fail Broken { reason: "the reader failed on {span}: {reason}" }
+  }
+}
+
+// Delivers the readings as they arrive, and returns what went wrong with the reader, if anything.
+fn Reader.read(self, edit target: Capture, span: Span) -> LogLine? {
+  block_size = target.ledger.tape.block_size
+  command =
+    exec.any_program(@program, @arguments + ["{span.first}", "{span.count}", "{block_size}"])
+
+  // The reader's processes die with us, and hold the lock until they have. So if we're killed, the
+  // next run can't start a second reader beside them.
+  lock = match Exec.from_file(target.lock.file, 0) {
+    :ok(descriptor) => descriptor
+    :failed(e) => return "it couldn't be given the lock: {e}"
+  }
+
+  options = exec.Start { error: :inherit, group: :tree(0s), extra_fds: [lock.id()] }
+  stop = exec.StopOptions { grace, error_bytes: 0 }
+
+  var parser = Answer.new(span, block_size)
+  problem: LogLine? = {
+    run = exec.run_streaming(command, options, @timeout, stop: stop, chunk => {
+      target.deliver(parser.add(chunk))
+      if parser.is_garbled { fail Garbled {} }
+    })
+
+    problem_with(run.status, parser)
+  } catch e {
+    match e {
+      exec.RunError(error) => problem_with(error.result.status, parser)
+      Garbled(_) => "its output is garbled, or its blocks aren't {block_size} bytes"
+      else => fail e
+    }
+  }
+
+  // The block that it stopped at may be to blame, so the next run should start elsewhere.
+  if problem is not none and parser.awaited_block() is some(block) {
+    target.deliver([Reading { block, verdict: :bad }])
+  }
+
+  problem
+}
+
+type Garbled {}
+
+fn problem_with(status: exec.ExitStatus, parser: Answer) -> LogLine? {
+  match status {
+    :exited(0) if parser.may_end_here() => none
+    :exited(0) => "its output ended too soon"
+    :exited(code) => "it exited with {code}"
+    :killed(signal) => "it was killed by signal {signal}"
+    :timed_out => "it took too long"
+    :needs_terminal => "it tried to use the terminal"
+    :canceled | :too_large => "it was stopped"
+    :not_runnable => "it isn't a program"
+    :failed(e) => "{e}"
+  }
+}
