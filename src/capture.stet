@@ -71,9 +71,7 @@ pub fn inspect(folder: Path) -> Ledger {
 fn has_begun(state: Ledger) -> Bool { state.map.blocks.any(block => block.attempts > 0) }
 
 fn check_image(folder: Path, shape: Tape) {
-  if io.stat("{folder}/image")?.size != shape.blocks * shape.block_size {
-    fail Refusal.image_changed
-  }
+  if io.stat("{folder}/image")?.size != shape.size() { fail Refusal.image_changed }
 }
 
 // An open capture. After any failure its ledger may be ahead of the disk, so the run has to end.
@@ -95,6 +93,7 @@ pub fn open(folder: Path) -> Capture {
   var journal = wal.open_blocking(folder, journal_name, record => replay(edit state, record))
   found = state else fail Refusal.not_set_up
   if has_begun(found) { check_image(folder, found.tape) } else { make_image(folder, found.tape) }
+  if found.is_syncing { replace_image_with_copy(folder, found) }
 
   // A snapshot looks at every block, so a long tape has them less often.
   journal.set_checkpoint_size(max(batch_bytes, found.tape.blocks))
@@ -106,8 +105,35 @@ pub fn open(folder: Path) -> Capture {
 
 fn make_image(folder: Path, shape: Tape) {
   image = io.open_to_write("{folder}/image")
-  image.resize(shape.blocks * shape.block_size)
+  image.resize(shape.size())
   image.sync()
+}
+
+// After a failed sync, the holes that were being filled may never reach the disk, even if they're
+// written and synced again. Only a new file is safe.
+fn replace_image_with_copy(folder: Path, state: Ledger) {
+  Log.line("the last run ended while it was syncing the image, so making a fresh copy of that")
+  original = io.open("{folder}/image")
+  io.remove("{folder}/image.new")
+  fresh = io.create_new("{folder}/image.new", replacing: "{folder}/image")
+  fresh.resize(state.tape.size())
+
+  var start = 0
+  for run in state.map.runs() {
+    end = start + run.count * state.tape.block_size
+    if run.block.state is :confirmed | :doubtful {
+      for at in start..end by batch_bytes {
+        piece = original.read_exact(at, min(batch_bytes, end - at)) else fail Refusal.image_changed
+        fresh.write_at(at, piece)
+      }
+    }
+
+    start = end
+  }
+
+  fresh.sync()
+  fresh.close()
+  io.rename("{folder}/image.new", "{folder}/image")
 }
 
 // The record is on the disk when this returns.
@@ -127,13 +153,15 @@ pub fn Capture.deliver(edit self, take readings: List<Reading>) {
 // Moves the delivered readings to the image and readings/, and only then counts them in the map.
 pub fn Capture.save(edit self) {
   if @ledger.unsaved.is_empty() { return }
-  write_unsaved(@folder, @ledger)
+  image = write_unsaved(@folder, @ledger)
+  @record(:syncing)
+  image.sync()
   @record(:saved)
   @journal.checkpoint_if_due(put => put(bytes.encode(@ledger.snapshot())))
 }
 
 // It's safe to repeat this after a crash, since it writes the same bytes to the same places.
-fn write_unsaved(folder: Path, state: Ledger) {
+fn write_unsaved(folder: Path, state: Ledger) -> io.File {
   // The image is opened each time, so that we notice if it has been removed during the run.
   check_image(folder, state.tape)
   image = io.open_to_write("{folder}/image", create: false)
@@ -146,7 +174,7 @@ fn write_unsaved(folder: Path, state: Ledger) {
     image.write_at(reading.block * state.tape.block_size, reading.bytes)
   }
 
-  image.sync()
+  image
 }
 
 fn keep_reading(folder: Path, reading: Reading, attempt: u8) {

@@ -8,6 +8,7 @@ pub type Record =
   | snapshot(tape: Tape, runs: List<Run>)  // A journal begins with one of these.
   | charged(Span)                          // The reader is about to start.
   | delivered(List<Reading>)               // The reader has printed these.
+  | syncing                                // They're written, and the image is about to be synced.
   | saved                                  // All that was delivered is in the image and readings/.
 
 pub Record is Bytes { is_saved = true }
@@ -17,6 +18,8 @@ pub type Ledger {
   pub readonly map: BlockMap,
   // The readings that only the journal is known to hold. The map doesn't count them yet.
   pub readonly unsaved: List<Reading> = [],
+  // A sync of the image has begun, and isn't known to have succeeded.
+  pub readonly is_syncing: Bool = false,
 }
   // Nothing that's waiting to be written could land on a confirmed block, or on another reading.
   claim every reading in @unsaved {
@@ -70,7 +73,12 @@ pub fn Ledger.apply(edit self, record: Record) -> Bool {
 
       true
     }
+    :syncing => {
+      @is_syncing = true
+      true
+    }
     :saved => {
+      @is_syncing = false
       saved = replace(edit @unsaved, [])
       for reading in saved { @map.note(reading.block, reading.verdict) }
       true

@@ -1,5 +1,9 @@
 // These tests run whole captures on a simulated machine.
-import server/scenarios { CommandResult, read_file, remove_file, run_command }
+import tasks
+import server/scenarios {
+  CommandResult, main_host, power_loss, read_file, remove_file, run_command, start_command, wait,
+}
+import ./ledger { Ledger }
 import ./fake_drive { Drive, FakeDrive }
 import ./main
 
@@ -82,5 +86,93 @@ test "the tape isn't read for a capture that's missing, or has lost its image" w
     expect run_command(command("....")).stderr.contains("the image is missing")
     expect run_command("report t").stderr.contains("the image is missing")
     expect requests() == "0-2"
+  })
+}
+
+// Reads the map from the disk, and checks it against what the tape went through.
+fn audit() -> Ledger {
+  state = main_host().run_function(() => capture.inspect("t") catch e { panic("{e}") })
+  for at, block in state.map.blocks {
+    expect times_asked(at) <= block.attempts <= 3
+    if block.state is :confirmed {
+      expect read_file("t/image") is some(image)
+        and image[4 * at..4 * at + 4] == fake_drive.contents(at)
+    }
+
+    if block.state is :doubtful { expect not kept_readings(at).is_empty() }
+  }
+
+  state
+}
+
+fn times_asked(block: Int) -> Int {
+  Drive.requests.count(span => span.first <= block < span.end())
+}
+
+fn kept_readings(block: Int) -> List<Text> {
+  [1, 2, 3].filter_map(attempt => read_file("t/readings/{block}.{attempt}"))
+}
+
+test "whatever fails, the rules hold and the next run finishes the job" with scenarios {
+  set_time_limit(120s)
+  with_tape(4, () => {
+    _ = simulate(() => run_command(command(".3x.")))
+    crashed = audit()
+    asked = List.filled_by(4, block => times_asked(block))
+    var kept = kept_readings(1)
+
+    expect run_command(command(".3x.")).exit_code == 3
+    power_loss()
+    finished = audit()
+
+    // Even a reading that had only reached the journal is neither lost nor paid for again.
+    for reading in crashed.unsaved {
+      if reading.verdict is :good { expect times_asked(reading.block) == asked[reading.block] }
+      if reading.verdict is :doubtful { kept.push(reading.bytes.utf8_lossy()) }
+    }
+
+    for block in 0..4 {
+      if crashed.map.is_confirmed(block) { expect times_asked(block) == asked[block] }
+      expect finished.map.is_confirmed(block) or finished.map.blocks[block].attempts == 3
+    }
+
+    expect finished.map.is_confirmed(0) and finished.map.is_confirmed(3)
+    expect kept.all(reading => kept_readings(1).has(reading))
+  })
+}
+
+test "a power cut during an attempt loses neither its charge nor what it had read" with scenarios {
+  with_tape(4, () => {
+    _ = start_command(command("..z."))
+    wait(5s)
+    power_loss()
+    expect audit().map.blocks.map(block => block.attempts) == [1, 1, 1, 0]
+    expect run_command(command("??..")).exit_code == 0
+    expect requests() == "0-2 3 2" and read_file("t/image") == "<00><01><02><03>"
+  })
+}
+
+test "a block that crashes the machine every time still runs out of allowance" with scenarios {
+  with_tape(2, () => {
+    for _ in 0..5 {
+      _ = start_command(command("z."))
+      wait(5s)
+      power_loss()
+    }
+
+    expect requests() == "0-1 1 0 0" and audit().map.is_confirmed(1)
+  })
+}
+
+test "runs and reports at the same time never read a block twice" with scenarios {
+  with_tape(4, () => {
+    commands: List<Text> = [command("...."), command("...."), "report t"]
+    results = simulate(only: [], () => tasks.map_index(3, at => run_command(commands[at])))
+    for result in results[..2] {
+      expect result.exit_code == 0 or result.stderr.contains("in use")
+    }
+
+    expect results[2].exit_code == 0
+    expect requests() == "0-2 3" and report.totals(audit().map).confirmed == 4
   })
 }

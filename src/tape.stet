@@ -14,6 +14,8 @@ pub type Allowance = u8 where it >= 1
 
 pub data Tape { blocks: BlockCount, block_size: BlockSize, allowance: Allowance }
 
+pub fn Tape.size(self) -> Size { @blocks * @block_size }
+
 // Consecutive blocks, such as those that one attempt asks for.
 pub data Span { first: BlockNumber, count: BlockCount }
 pub Span is Bytes
