@@ -1,5 +1,6 @@
 import cli
 import io
+import sockets
 import ./capture
 import ./reader { Reader }
 import ./report
@@ -35,9 +36,12 @@ const default_stretch = 64
 const incomplete_exit_code = 3
 
 fn run_capture(folder: Path, drive: Reader, options: CaptureOptions) -> u8 {
-  totals =
-    session.run(folder, drive, session.Limits { stretch: options.stretch, passes: options.passes })
+  limits = session.Limits { stretch: options.stretch, passes: options.passes }
+  (totals, received) =
+    sockets.until_signal([:int, :term, :hup], forever, () => session.run(folder, drive, limits))
   Console.print("{totals}")
+
+  if received is some(signal) { Signals.exit_with_signal(signal) }
   if totals.doubtful + totals.missing == 0 { 0 } else { incomplete_exit_code }
 }
 

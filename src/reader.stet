@@ -46,7 +46,14 @@ fn Reader.read(self, edit target: Capture, span: Span) -> LogLine? {
     :failed(e) => return "it couldn't be given the lock: {e}"
   }
 
-  options = exec.Start { error: :inherit, group: :tree(0s), extra_fds: [lock.id()] }
+  options = exec.Start {
+    error: :inherit,
+    group: :tree(0s),
+    extra_fds: [lock.id()],
+    parent_death_signal: :term,
+    ends_group: :after(grace),
+  }
+
   stop = exec.StopOptions { grace, error_bytes: 0 }
 
   var parser = Answer.new(span, block_size)

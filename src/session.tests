@@ -176,3 +176,14 @@ test "runs and reports at the same time never read a block twice" with scenarios
     expect requests() == "0-2 3" and report.totals(audit().map).confirmed == 4
   })
 }
+
+test "a signal lets the attempt that was paid for finish, and no other begin" with scenarios {
+  with_tape(4, () => {
+    process = start_command(command("...."))
+    wait(1500ms)
+    process.signal(each(:int, :term, :hup))
+    expect process.wait_for_exit(1m) is not none
+    expect process.stdout().starts_with("3 confirmed") and requests() == "0-2"
+    expect audit().map.blocks[3].attempts == 0
+  })
+}
