@@ -12,7 +12,8 @@ type Action =
   | init(folder: cli.File, InitOptions)  // set up a folder for one tape
   // read the tape, or go on reading it
   | capture(folder: cli.File, reader_args: List<Text>, CaptureOptions)
-  | report(folder: cli.File)  // list the confirmed, doubtful and missing blocks
+  | plan(folder: cli.File, PlanOptions)  // show the next pass, without reading the tape
+  | report(folder: cli.File)             // list the confirmed, doubtful and missing blocks
 
 data InitOptions {
   blocks: BlockCount,        // how many blocks the tape has
@@ -25,6 +26,10 @@ data CaptureOptions {
   stretch: BlockCount = default_stretch,  // the most blocks to ask for in one attempt
   passes: PassCount?,                     // stop after this many passes
   timeout: Timeout?,                      // stop if one attempt takes longer than this
+}
+
+data PlanOptions {
+  stretch: BlockCount = default_stretch,  // the most blocks to ask for in one attempt
 }
 
 type PassCount = Int where it >= 0
@@ -45,6 +50,14 @@ fn run_capture(folder: Path, drive: Reader, options: CaptureOptions) -> u8 {
   if totals.doubtful + totals.missing == 0 { 0 } else { incomplete_exit_code }
 }
 
+fn print_report(folder: Path) {
+  state = capture.inspect(folder)
+  Console.print(report.full(state.map))
+  if not state.unsaved.is_empty() {
+    Log.line("readings not counted above, since capture has yet to save them: {state.unsaved.size}")
+  }
+}
+
 fn run(action: Action) -> u8 {
   match action {
     :init(folder, options) => {
@@ -56,7 +69,9 @@ fn run(action: Action) -> u8 {
       drive = Reader { program: options.reader.setting(), arguments, timeout }
       return run_capture(folder.path(), drive, options)
     }
-    :report(folder) => Console.print(report.full(capture.inspect(folder.path()).map))
+    :plan(folder, options) =>
+      Console.print(report.plan(capture.inspect(folder.path()), options.stretch))
+    :report(folder) => print_report(folder.path())
   }
 
   0

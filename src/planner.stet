@@ -108,3 +108,20 @@ fn is_edge(map: BlockMap, at: Size) -> Bool {
 fn can_follow(map: BlockMap, at: Int) -> Bool {
   map.is_wanted(at) and map.blocks[at].attempts == 0 and map.allowance > 1
 }
+
+// The blocks that a pass would ask for if every reading were good, with neighbors joined.
+pub fn Pass.preview(self, take map: BlockMap, stretch: BlockCount) -> List<Span> {
+  var ranges = List<Span>(), previous: Span? = none
+  while @next_span(map, stretch, previous) is some(span) {
+    for at in span.first..span.end() { map.note(at, :good) }
+    if edit ranges.last() is some(last) and (last.end() == span.first or span.end() == last.first) {
+      last = Span { first: min(last.first, span.first), count: last.count + span.count }
+    } else {
+      ranges.push(span)
+    }
+
+    previous = span
+  }
+
+  ranges
+}

@@ -1,6 +1,8 @@
 // Describes a map for people.
 import ./block_map { BlockMap, State }
-import ./tape { Span }
+import ./ledger { Ledger }
+import ./planner
+import ./tape { BlockCount, Span }
 
 type Standing = confirmed | doubtful | missing
 
@@ -54,4 +56,13 @@ pub fn full(map: BlockMap) -> Text {
   }
 
   text + "{totals(map)}"
+}
+
+pub fn plan(take state: Ledger, stretch: BlockCount) -> Text {
+  // A run begins by saving what a crash left in the journal.
+  if not state.apply(:saved) { panic("a ledger always allows a save") }
+
+  pass = planner.next_pass(state.map, stretch) else return "nothing is left to try"
+  ranges = pass.preview(state.map, stretch)
+  "next pass: {pass}\n" + ranges.map(span => "{span}").join("\n")
 }

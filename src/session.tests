@@ -187,3 +187,27 @@ test "a signal lets the attempt that was paid for finish, and no other begin" wi
     expect audit().map.blocks[3].attempts == 0
   })
 }
+
+test "plan shows the next pass, and charges nothing" with scenarios {
+  with_tape(8, () => {
+    expect run_command("plan t").stdout == "next pass: easy stretches\n0-7\n"
+    expect audit().map.blocks.all(block => block.attempts == 0)
+
+    _ = run_command(command(".x...... --passes 1"))
+    expect run_command("plan t").stdout == "next pass: edges of bad areas\n2-3\n"
+    _ = run_command(command(".x......"))
+    expect run_command("plan t").stdout == "nothing is left to try\n"
+  })
+}
+
+test "after a crash, plan and report allow for the readings in the journal" with scenarios {
+  with_tape(8, () => {
+    _ = start_command(command("..z....."))
+    wait(5s)
+    power_loss()
+    expect run_command("report t").stderr.ends_with("yet to save them: 2\n")
+    expect run_command("plan t").stdout == "next pass: easy stretches\n3-7\n"
+    expect run_command(command("........ --passes 0")).stdout.starts_with("2 confirmed")
+    expect requests() == "0-2"
+  })
+}
