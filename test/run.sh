@@ -1,6 +1,89 @@
 #!/bin/sh
-# Runs the built program, $PROGRAM, in an empty folder.
+# Runs the built program, $PROGRAM, with real readers, signals and files, in an empty folder.
 set -eu
+dd_reader=$(cd "$(dirname "$0")/../readers" && pwd)/dd.sh
 
-"$PROGRAM" init t --blocks 8 --block-size 512
-"$PROGRAM" report t | grep -q '^0 confirmed, 0 doubtful, 8 missing'
+# Runs a command, keeps what it prints in the file out, and checks its exit code and some text.
+check() {
+  expected_code=$1 text=$2
+  shift 2
+  code=0
+  "$@" > out 2>&1 || code=$?
+  if [ "$code" != "$expected_code" ] || ! grep -qF -- "$text" out; then
+    echo "$*: expected $expected_code and '$text', but got $code: $(cat out)"
+    exit 1
+  fi
+}
+
+eventually() {
+  for _ in $(seq 600); do
+    if "$@"; then return; fi
+    sleep 0.05
+  done
+  echo "never happened: $*"
+  exit 1
+}
+
+echo "a mistyped reader costs nothing, and a sound source is copied exactly"
+head -c 20480 /dev/urandom > source
+"$PROGRAM" init whole --blocks 40 --block-size 512
+check 1 "the reader can't be run" "$PROGRAM" capture whole --reader ./nothing
+check 0 'missing    0/4       0-39' "$PROGRAM" report whole
+check 0 '40 confirmed' "$PROGRAM" capture whole --stretch 16 --reader "$dd_reader" -- source
+cmp source whole/image
+
+echo "a short source leaves a doubtful block and a missing one"
+head -c 1200 source > short
+"$PROGRAM" init partial --blocks 4 --block-size 512 --allowance 2
+check 3 '2 confirmed, 1 doubtful, 1 missing' "$PROGRAM" capture partial --reader "$dd_reader" short
+[ "$(echo partial/readings/*)" = 'partial/readings/2.1 partial/readings/2.2' ]
+cmp -n 1200 short partial/image
+
+echo "a source that can't be opened costs only one attempt"
+"$PROGRAM" init absent --blocks 9 --block-size 512
+check 1 'it exited with 1' "$PROGRAM" capture absent --stretch 2 --reader "$dd_reader" nothing
+check 0 'missing    0/4       2-8' "$PROGRAM" report absent
+
+# This reader gives one block, and then waits for the file go, or for 30 s. It ignores SIGTERM.
+cat > slow <<'END'
+#!/bin/sh
+trap '' TERM
+printf 'good %d\n%0512dend\n' "$1" 0
+touch started
+for _ in $(seq 600); do [ -e go ] || sleep 0.05; done
+printf 'good %d\n%0512dend\n' $(($1 + 1)) 0
+END
+chmod +x slow
+
+echo "SIGTERM lets the attempt finish, and the image is sparse"
+"$PROGRAM" init long --blocks 2000000 --block-size 512
+"$PROGRAM" capture long --stretch 2 --reader ./slow &
+eventually test -e started
+kill -TERM $!
+touch go
+wait $! || [ $? = 143 ]
+check 0 'confirmed  1/4       0-1' "$PROGRAM" report long
+check 0 'missing    0/4       2-1999999' "$PROGRAM" report long
+[ "$(stat -c %s long/image)" = 1024000000 ]
+[ "$(du -k long/image | cut -f1)" -lt 1024 ]
+
+echo "after SIGKILL the reader holds the lock until it's gone, and its first block isn't lost"
+has_unsaved() { "$PROGRAM" report long 2>&1 | grep -q 'yet to save'; }
+rm go
+"$PROGRAM" capture long --stretch 2 --reader ./slow &
+eventually has_unsaved
+kill -KILL $!
+wait $! || [ $? = 137 ]
+check 1 'in use' "$PROGRAM" capture long --passes 0 --reader ./slow
+touch go
+eventually flock -n long true
+check 3 '3 confirmed' "$PROGRAM" capture long --passes 0 --reader ./slow
+
+echo "a reader that hangs is stopped"
+check 1 'it took too long' "$PROGRAM" capture long --timeout 200ms --reader sleep
+
+echo "the largest blocks"
+head -c $((3 << 24)) /dev/urandom > source
+"$PROGRAM" init wide --blocks 3 --block-size $((1 << 24))
+check 0 '3 confirmed' "$PROGRAM" capture wide --reader "$dd_reader" source
+cmp source wide/image
