@@ -138,11 +138,27 @@ fn replace_image_with_copy(folder: Path, state: Ledger) {
 
 // The record is on the disk when this returns.
 fn Capture.record(edit self, record: Record) {
+  claim if succeeds {
+    any wal.BlockingLog.append(_, written) returned _ { written == bytes.encode(record) }
+  }
+
   if not @ledger.apply(record) { panic("a run only makes records that its ledger allows") }
   @journal.append(bytes.encode(record))
 }
 
-pub fn Capture.charge(edit self, span: Span) { @record(:charged(span)) }
+pub fn Capture.charge(edit self, span: Span) {
+  claim if succeeds { Capture.record(_, Record.charged(span)) returned _ }
+
+  // Each block still needed reading, had allowance left, and has paid for this attempt.
+  claim if succeeds {
+    every at in span.first..span.first + span.count {
+      was = (old @ledger).map
+      was.is_wanted(at) and @ledger.map.blocks[at].attempts == was.blocks[at].attempts + 1
+    }
+  }
+
+  @record(:charged(span))
+}
 
 pub fn Capture.deliver(edit self, take readings: List<Reading>) {
   if readings.is_empty() { return }
@@ -152,6 +168,14 @@ pub fn Capture.deliver(edit self, take readings: List<Reading>) {
 
 // Moves the delivered readings to the image and readings/, and only then counts them in the map.
 pub fn Capture.save(edit self) {
+  // The record that confirms blocks is only made once every write has been synced.
+  claim before Capture.record(_, record) {
+    if record is :saved {
+      write_unsaved returned _
+        and after io.File.write_at(_, _, _) returned _ { io.File.sync returned _ }
+    }
+  }
+
   if @ledger.unsaved.is_empty() { return }
   image = write_unsaved(@folder, @ledger)
   @record(:syncing)
@@ -162,6 +186,24 @@ pub fn Capture.save(edit self) {
 
 // It's safe to repeat this after a crash, since it writes the same bytes to the same places.
 fn write_unsaved(folder: Path, state: Ledger) -> io.File {
+  // Each write is one whole reading, at its own block, which isn't confirmed.
+  claim before io.File.write_at(_, offset, written) {
+    written.size == state.tape.block_size and any reading in state.unsaved {
+      offset == reading.block * state.tape.block_size
+        and written == reading.bytes
+        and not state.map.is_confirmed(reading.block)
+    }
+  }
+
+  // No reading is left out, and each doubtful one is also kept by itself.
+  claim if succeeds {
+    every reading in state.unsaved {
+      offset = reading.block * state.tape.block_size
+      (reading.verdict is :bad or io.File.write_at(_, offset, reading.bytes) returned _)
+        and (reading.verdict is not :doubtful or keep_reading(_, reading, _) returned _)
+    }
+  }
+
   // The image is opened each time, so that we notice if it has been removed during the run.
   check_image(folder, state.tape)
   image = io.open_to_write("{folder}/image", create: false)

@@ -1,4 +1,5 @@
 import cli
+import exec
 import io
 import sockets
 import ./capture
@@ -6,6 +7,13 @@ import ./reader { Reader }
 import ./report
 import ./session
 import ./tape { Allowance, BlockCount, BlockSize, Tape }
+
+// The reader is started once for each attempt, and only after its span has been charged.
+claim before Reader.read(_, _, span) inside Reader.attempt {
+  capture.Capture.charge(_, span) returned _ and not Reader.read called
+}
+
+claim never uses programs except [Reader.read, exec.check_exists]
 
 // Captures a fragile tape. Each read is charged in advance, and a saved block is never read again.
 type Action =

@@ -35,6 +35,8 @@ pub fn Reader.attempt(self, edit target: Capture, span: Span) {
 
 // Delivers the readings as they arrive, and returns what went wrong with the reader, if anything.
 fn Reader.read(self, edit target: Capture, span: Span) -> LogLine? {
+  claim exec.run_streaming.calls.size <= 1
+
   block_size = target.ledger.tape.block_size
   command =
     exec.any_program(@program, @arguments + ["{span.first}", "{span.count}", "{block_size}"])
