@@ -20,3 +20,19 @@ SPEC.md leaves these open. Each has the answer that the program gives today.
 5. Nothing replaces a confirmed block, least of all a doubtful reading.
 6. Readings that conflict are all kept.
 7. The tool doesn't give up on a block that has allowance left.
+
+## Other rules
+- Only the pass over easy stretches asks for several blocks at once, and only for blocks that have
+  never been charged. With an allowance of 1, every block is asked for alone.
+- That pass skips the stretch that begins at a bad or doubtful block, up to the next confirmed one.
+- Retries take the blocks with the fewest attempts first.
+- An attempt that a crash interrupts stays charged. Its readings that had reached the journal are
+  saved by the next `capture`, even with `--passes 0`, and aren't read again.
+- A reader that's missing or isn't executable costs no attempt. One that fails later keeps its
+  charge, and the whole blocks that it had printed are saved. Part of a block is dropped.
+- A reader that times out or outlives the tool gets SIGTERM, and SIGKILL 10 s later. The folder stays
+  locked until it's gone. `plan` and `report` need no lock.
+- If a run ends while it's syncing the image, the next one first makes a fresh copy of the image,
+  and needs disk space for that.
+- `init` refuses a folder that already has a map, an image or readings.
+- The map takes up to two bytes of memory for each block, and `plan` twice that.
