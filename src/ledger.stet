@@ -56,6 +56,15 @@ pub fn Ledger.apply(edit self, record: Record) -> Bool {
     }
   }
 
+  // The readings that wait are just those that were delivered, until they're saved.
+  claim if result {
+    match record {
+      :delivered(readings) => @unsaved == old @unsaved + readings
+      :saved => @unsaved.is_empty()
+      else => @unsaved == old @unsaved
+    }
+  }
+
   // A confirmed block stays confirmed, and no charge is refunded.
   claim @map.blocks.size == (old @map).blocks.size
   claim every at in 0..@map.blocks.size {
