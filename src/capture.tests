@@ -40,3 +40,82 @@ test "a long attempt is saved as it goes, and the journal is compacted" {
   expect target.ledger.map.is_confirmed(0) and inspect("t") == target.ledger
   expect Fs.files["t/map.0"].size + Fs.files["t/map.1"].size < batch_bytes
 }
+
+// In a picture of a tape, . is a good block, ? a doubtful one and x a bad one.
+fn reading_of(picture: Str, block: Int, block_size: Int) -> Reading {
+  if picture[block] == 'x' { return Reading { block, verdict: :bad } }
+
+  // No byte is 0, and the pattern's length is prime, so a piece that's lost or misplaced shows.
+  pattern = List.filled_by(251, at => u8(1 + (at + block) % 251))
+  var bytes = List<u8>()
+  while bytes.size < block_size { bytes.extend(pattern.first_items(block_size - bytes.size)) }
+  Reading { block, verdict: if picture[block] == '?' { :doubtful } else { :good }, bytes }
+}
+
+fn image_of(picture: Str, block_size: Int) -> List<u8> {
+  var image = List<u8>()
+  for block in 0..picture.size {
+    image.append(reading_of(picture, block, block_size).bytes)
+    image.grow_to((block + 1) * block_size, 0)
+  }
+
+  image
+}
+
+// Reads each block once. The run ends when the image's sync fails for the last one, which is good.
+fn capture_until_sync_fails(picture: Str, block_size: tape.BlockSize) {
+  create("t", Tape { blocks: picture.size, block_size, allowance: 1 })
+  var target = open("t")
+  for block in 0..picture.size {
+    target.save()
+    target.charge(Span { first: block, count: 1 })
+    target.deliver([reading_of(picture, block, block_size)])
+  }
+
+  Fs.syncs_before_failure = 1  // The journal's sync comes first.
+  expect target.save() fails io.Error { .. }
+  Fs.syncs_before_failure = none
+  expect inspect("t").is_syncing
+}
+
+fn expect_recovered(picture: Str, block_size: Int) {
+  _ = open("t")
+  Disk.restart(0)
+  is_intact = Fs.files["t/image"] == image_of(picture, block_size)
+  expect is_intact
+  expect inspect("t").map.is_confirmed(picture.size - 1)
+}
+
+test "the fresh copy of the image has every confirmed and doubtful block" (blocks: List<Verdict>) {
+  picture = blocks.map(verdict => [".", "?", "x"][Int(verdict)]).join("") + "."
+  capture_until_sync_fails(picture, 1500)
+  expect_recovered(picture, 1500)
+}
+
+test "the fresh copy of the image has the whole of a run that's copied in pieces" {
+  block_size = batch_bytes * 3 / 4 + 1
+  capture_until_sync_fails("x...??.", block_size)
+  expect_recovered("x...??.", block_size)
+}
+
+const most_steps = 40
+
+// Cuts the power at one of the work's changes to the disk, or else fails that change and cuts the
+// power afterward.
+fn with_each_fault<E>(work: fn() fails E) {
+  step = each(0..most_steps)
+  tried = Fs.changes_tried
+  if each(true, false) { Disk.power_loss_after = step } else { Fs.failing_changes = [step] }
+  work() catch _ {}
+  if step == most_steps - 1 { expect Fs.changes_tried - tried < step }
+
+  Fs.failing_changes = []
+  Disk.power_loss_after = -1
+  Disk.restart(each(0..3))
+}
+
+test "a power cut or a failure at any step of the copy loses nothing" {
+  capture_until_sync_fails("..x?.", 4096)
+  with_each_fault(() => { _ = open("t") })
+  expect_recovered("..x?.", 4096)
+}
