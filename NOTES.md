@@ -11,6 +11,9 @@ SPEC.md leaves these open. Each has the answer that the program gives today.
   capture is set up.
 - **What about tapes of unknown length, or with blocks of several sizes?** The user gives one size
   and a count. Anything else, such as file marks, is left to the reader.
+- **What if a map has been cut short, and there's no whole copy of it?** It stays refused, since
+  nobody knows what the tape has been through. Emptying `tally` overrides that, and gives up rules
+  2, 3 and 5 for the attempts that were lost.
 
 ## Rules that must always hold
 1. The tape never moves for an attempt that isn't on record, even if the power fails.
@@ -34,5 +37,9 @@ SPEC.md leaves these open. Each has the answer that the program gives today.
   locked until it's gone. `plan` and `report` need no lock.
 - If a run ends while it's syncing the image, the next one first makes a fresh copy of the image,
   and needs disk space for that.
-- `init` refuses a folder that already has a map, an image or readings.
+- `init` refuses a folder that already has a map, an image, readings or a tally above 0.
+- `capture`, `plan` and `report` refuse a map that has fewer records than its tally, or has lost its
+  tally, and change nothing. A tally that's empty or illegible counts as 0.
+- A capture that was set up before there were tallies gets one at its next `capture`. Its loss is
+  only noticed once the journal has been compacted.
 - The map takes up to two bytes of memory for each block, and `plan` twice that.

@@ -1,6 +1,7 @@
-// A capture's folder, and the only module that writes to it.
+// A capture's folder. Every write to it starts here.
 //
 //     map.0, map.1   the journal
+//     tally          how many records the journal has taken
 //     image          the sparse output file
 //     readings/B.N   the doubtful reading that block B gave at its Nth attempt
 //
@@ -11,6 +12,7 @@ import io
 import server/wal
 import ./block_map { Block, Run }
 import ./ledger { Ledger, Record, replay }
+import ./tally { Tally }
 import ./tape { Reading, Span, Tape }
 
 const journal_name = "map"
@@ -23,6 +25,7 @@ pub table Refusal | message: LogLine {
   taken           | "that folder already holds a capture, or part of one"
   in_use          | "that capture is in use by another run, or by its reader"
   image_changed   | "the image is missing or has changed size, so the map no longer describes it"
+  cut_short       | "the map has lost its end or its tally, as in an unfinished copy of the folder"
 }
 
 pub Refusal is Shown {
@@ -33,15 +36,17 @@ pub fn create(folder: Path, shape: Tape) {
   io.make_folders(folder)
   _lock = lock(folder)
   if io.exists("{folder}/image") or io.exists("{folder}/readings") { fail Refusal.taken }
+  if tally.read(folder) is some(count) and count > 0 { fail Refusal.taken }
 
   var state: Ledger? = none
   var journal = wal.open_blocking(folder, journal_name, record => replay(edit state, record))
   if state is not none { fail Refusal.taken }
 
-  // The first run makes the image, so that setting up is this one write.
-  journal.append(bytes.encode(Record.snapshot(shape, [
-    Run { count: shape.blocks, block: Block {} },
-  ])))
+  tally.create(folder)
+
+  // The first run makes the image, so that setting up takes effect with this one write.
+  runs: List<Run> = [Run { count: shape.blocks, block: Block {} }]
+  journal.append(bytes.encode(Record.counted_snapshot(shape, runs, 0)))
 }
 
 fn lock(folder: Path) -> io.Lock {
@@ -54,6 +59,8 @@ fn lock(folder: Path) -> io.Lock {
 
 // Reads the map and changes nothing, so it's safe beside a running capture.
 pub fn inspect(folder: Path) -> Ledger {
+  // This is read first, since a running capture may add records before we read the journal.
+  tallied = tally.read(folder)
   loop {
     var state: Ledger? = none
     wal.read(folder, journal_name, record => replay(edit state, record)) catch e {
@@ -63,9 +70,15 @@ pub fn inspect(folder: Path) -> Ledger {
     }
 
     found = state else fail Refusal.not_set_up
+    if is_cut_short(found, tallied) { fail Refusal.cut_short }
     if has_begun(found) { check_image(folder, found.tape) }
     return found
   }
+}
+
+// A copy that stopped partway through the journal may not have got as far as the tally.
+fn is_cut_short(state: Ledger, tallied: Int?) -> Bool {
+  if tallied is some(count) { state.record_count < count } else { state.has_tally }
 }
 
 fn has_begun(state: Ledger) -> Bool { state.map.blocks.any(block => block.attempts > 0) }
@@ -78,6 +91,7 @@ fn check_image(folder: Path, shape: Tape) {
 pub unique type Capture {
   folder: Path,
   journal: wal.BlockingLog,
+  tally: Tally,
   pub readonly lock: io.Lock,
   pub readonly ledger: Ledger,
 }
@@ -86,19 +100,19 @@ pub unique type Capture {
 pub fn open(folder: Path) -> Capture {
   held = lock(folder)
 
-  // Opening a journal would create one, in what may be the wrong folder.
-  if not io.exists("{folder}/map.0") and not io.exists("{folder}/map.1") { fail Refusal.not_set_up }
+  // Opening a journal creates or rewrites it, so first refuse a folder that's wrong or incomplete.
+  _ = inspect(folder)
 
   var state: Ledger? = none
   var journal = wal.open_blocking(folder, journal_name, record => replay(edit state, record))
   found = state else fail Refusal.not_set_up
-  if has_begun(found) { check_image(folder, found.tape) } else { make_image(folder, found.tape) }
+  if not has_begun(found) { make_image(folder, found.tape) }
   if found.is_syncing { replace_image_with_copy(folder, found) }
 
   // A snapshot looks at every block, so a long tape has them less often.
   journal.set_checkpoint_size(max(batch_bytes, found.tape.blocks))
 
-  var opened = Capture { folder, journal, lock: held, ledger: found }
+  var opened = Capture { folder, journal, tally: tally.open(folder), lock: held, ledger: found }
   opened.save()
   opened
 }
@@ -144,6 +158,7 @@ fn Capture.record(edit self, record: Record) {
 
   if not @ledger.apply(record) { panic("a run only makes records that its ledger allows") }
   @journal.append(bytes.encode(record))
+  @tally.set(@ledger.record_count)
 }
 
 pub fn Capture.charge(edit self, span: Span) {

@@ -1,3 +1,4 @@
+import codec
 import system { FakeDisk, FakeLog }
 import ./tape { Verdict }
 
@@ -118,4 +119,62 @@ test "a power cut or a failure at any step of the copy loses nothing" {
   capture_until_sync_fails("..x?.", 4096)
   with_each_fault(() => { _ = open("t") })
   expect_recovered("..x?.", 4096)
+}
+
+test "wherever the map is cut, it's refused unless it has every record" {
+  var target = opened()
+  target.read_middle(:doubtful, "ab")
+  target.read_middle(:good, "cd")
+  target.charge(Span { first: 2, count: 1 })
+  finished = copy target.ledger
+  _ = take target
+
+  whole = copy Fs.files["t/map.0"]
+  var is_accepted = false
+  for size in 0..=(whole.find_last('\n') else 0) + 1 {
+    Fs.files["t/map.0"] = whole.first_items(size)
+
+    // If it's cut inside its first record, it's called damaged or missing, and not cut short.
+    is_accepted = { open("t").ledger == finished } catch _ { continue }
+    expect is_accepted
+  }
+
+  expect is_accepted
+}
+
+test "a copy that didn't reach the tally is refused, but a tally that's behind or torn isn't" {
+  var target = opened()
+  earlier = copy Fs.files["t/tally"]
+  target.read_middle(:good, "ab")
+  _ = take target
+
+  io.remove("t/tally")
+  expect open("t") fails Refusal.cut_short
+  Fs.files["t/tally"] = each(earlier, [], List.filled(earlier.size, u8('9')))
+  expect open("t").ledger.map.is_confirmed(1)
+}
+
+test "a tally that can't be written doesn't waste the attempt" {
+  var target = opened()
+  span = Span { first: 1, count: 1 }
+  target.charge(span)
+  tried = Fs.changes_tried
+  target.charge(span)
+
+  Fs.failing_changes = [Fs.changes_tried - tried - 1]  // The tally is the last thing to change.
+  target.charge(span)
+  expect Log.lines.any(line => line.contains("couldn't update the tally"))
+  expect inspect("t").map.blocks[1].attempts == 3
+}
+
+test "a capture that was set up before there were tallies goes on, and gets one" {
+  // This is the record that init wrote then, for 12 blocks of 4 bytes.
+  first = codec.from_hex("c22ea1837a052d7aceb704040ca1026e5645e482731bc74a00c0b0b40c") else []
+  var journal = wal.open_blocking("t", journal_name, _ => true)
+  journal.append(first)
+  _ = take journal
+
+  var target = open("t")
+  target.read_middle(:good, "abcd")
+  expect inspect("t").map.is_confirmed(1) and tally.read("t") == 4
 }

@@ -5,7 +5,9 @@ import ./block_map { BlockMap, Run }
 import ./tape { Reading, Span, Tape }
 
 pub type Record =
-  | snapshot(tape: Tape, runs: List<Run>)  // A journal begins with one of these.
+  // A journal begins with one of these, which stands for `record_count` earlier records.
+  | counted_snapshot(tape: Tape, runs: List<Run>, record_count: Size)
+  | snapshot(tape: Tape, runs: List<Run>)  // Or with this, if it's from before there were tallies.
   | charged(Span)                          // The reader is about to start.
   | delivered(List<Reading>)               // The reader has printed these.
   | syncing                                // They're written, and the image is about to be synced.
@@ -20,6 +22,10 @@ pub type Ledger {
   pub readonly unsaved: List<Reading> = [],
   // A sync of the image has begun, and isn't known to have succeeded.
   pub readonly is_syncing: Bool = false,
+  // How many records have been applied, including those that a snapshot stands for.
+  pub readonly record_count: Size,
+  // The folder is known to have had a tally.
+  pub readonly has_tally: Bool,
 }
   // Nothing that's waiting to be written could land on a confirmed block, or on another reading.
   claim every reading in @unsaved {
@@ -34,17 +40,25 @@ pub fn replay(edit ledger: Ledger?, encoded: [u8]) -> Bool {
   record = bytes.try_decode<Record>(encoded) else return false
   if edit ledger is some(begun) { return begun.apply(record) }
 
-  :snapshot(shape, runs) = record else return false
-  map = BlockMap.from_runs(shape.allowance, runs) else return false
-  if map.blocks.size != shape.blocks { return false }
-  ledger = Ledger { tape: shape, map }
-  true
+  ledger = match record {
+    :counted_snapshot(shape, runs, count) => restore(shape, runs, count)
+    :snapshot(shape, runs) => restore(shape, runs, none)
+    else => none
+  }
+
+  ledger is not none
+}
+
+fn restore(shape: Tape, runs: [Run], count: Size?) -> Ledger? {
+  map = try BlockMap.from_runs(shape.allowance, runs)
+  if map.blocks.size != shape.blocks { return none }
+  Ledger { tape: shape, map, record_count: count else 0, has_tally: count is not none }
 }
 
 pub fn Ledger.snapshot(self) -> Record {
   require @unsaved.is_empty()
 
-  :snapshot(@tape, @map.runs())
+  :counted_snapshot(@tape, @map.runs(), @record_count)
 }
 
 // Returns false if the record can't follow the earlier ones.
@@ -72,8 +86,9 @@ pub fn Ledger.apply(edit self, record: Record) -> Bool {
       and (@map.is_confirmed(at) or not (old @map).is_confirmed(at))
   }
 
+  @record_count += 1
   match record {
-    :snapshot(_, _) => false
+    :counted_snapshot(_, _, _) | :snapshot(_, _) => false
     :charged(span) => @unsaved.is_empty() and @map.charge(span)
     :delivered(readings) => {
       for reading in readings {

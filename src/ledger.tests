@@ -4,7 +4,7 @@ import ./tape { Verdict }
 const shape = Tape { blocks: 3, block_size: 2, allowance: 2 }
 
 fn blank(count: tape.BlockCount = 3) -> Record {
-  :snapshot(shape, [Run { count, block: Block {} }])
+  :counted_snapshot(shape, [Run { count, block: Block {} }], 0)
 }
 
 fn charged(first: tape.BlockNumber) -> Record { :charged(Span { first, count: 1 }) }

@@ -31,6 +31,9 @@ test "init never replaces a capture or an image" with scenarios {
     write_file("u/image", "precious")
     expect run_command("init u --blocks 1 --block-size 1") == refusal(:taken)
     expect read_file("u/image") == "precious"
+
+    write_file("v/tally", "00000000000000007\n00000000000000007\n")
+    expect run_command("init v --blocks 1 --block-size 1") == refusal(:taken)
   })
 }
 

@@ -1,7 +1,8 @@
 // These tests run whole captures on a simulated machine.
 import tasks
 import server/scenarios {
-  CommandResult, main_host, power_loss, read_file, remove_file, run_command, start_command, wait,
+  CommandResult, main_host, power_loss, read_file, read_file_bytes, remove_file, run_command,
+  start_command, wait, write_file,
 }
 import ./ledger { Ledger }
 import ./fake_drive { Drive, FakeDrive }
@@ -86,6 +87,29 @@ test "the tape isn't read for a capture that's missing, or has lost its image" w
     expect run_command(command("....")).stderr.contains("the image is missing")
     expect run_command("report t").stderr.contains("the image is missing")
     expect requests() == "0-2"
+  })
+}
+
+// The journal's file is padded with zeros.
+fn journal_contents() -> List<u8> {
+  contents = read_file_bytes("t/map.0") else panic("there's no journal")
+  contents.first_items((contents.find_last('\n') else 0) + 1)
+}
+
+test "a map that has been cut short is refused, until the rest of it is copied" with scenarios {
+  with_tape(12, () => {
+    _ = run_command(command("............"))
+    whole = journal_contents()
+    half = whole.first_items(whole.size / 2)
+    write_file("t/map.0", half)
+    for line in [command("..........?."), "plan t", "report t"] {
+      expect run_command(line).stderr.ends_with("tapesave: {capture.Refusal.cut_short}\n")
+    }
+
+    expect read_file_bytes("t/map.0") == half
+    write_file("t/map.0", whole)
+    expect run_command(command("..........?.")).exit_code == 0
+    expect requests() == "0-2 3-5 6-8 9-11" and audit().map.is_confirmed(10)
   })
 }
 

@@ -32,6 +32,15 @@ check 0 'missing    0/4       0-39' "$PROGRAM" report whole
 check 0 '40 confirmed' "$PROGRAM" capture whole --stretch 16 --reader "$dd_reader" -- source
 cmp source whole/image
 
+echo "a copy whose map was cut short is refused, with or without its tally"
+mkdir partway
+cp whole/image whole/map.1 whole/tally partway
+head -c 10000 whole/map.0 > partway/map.0
+check 1 'unfinished copy' "$PROGRAM" capture partway --reader "$dd_reader" /dev/zero
+rm partway/tally
+check 1 'unfinished copy' "$PROGRAM" capture partway --reader "$dd_reader" /dev/zero
+cmp source partway/image
+
 echo "a short source leaves a doubtful block and a missing one"
 head -c 1200 source > short
 "$PROGRAM" init partial --blocks 4 --block-size 512 --allowance 2
