@@ -42,4 +42,6 @@ SPEC.md leaves these open. Each has the answer that the program gives today.
   tally, and change nothing. A tally that's empty or illegible counts as 0.
 - A capture that was set up before there were tallies gets one at its next `capture`. Its loss is
   only noticed once the journal has been compacted.
+- If a doubtful reading's name in readings/ is taken by other bytes, `capture` stops until that file
+  is moved aside. The reading waits in the journal.
 - The map takes up to two bytes of memory for each block, and `plan` twice that.

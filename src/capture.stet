@@ -32,6 +32,15 @@ pub Refusal is Shown {
   fn text(self) -> LogLine { @message }
 }
 
+// The reading that should have had this name waits in the journal until the name is free.
+pub data NameTaken { file: Path }
+
+pub NameTaken is Shown {
+  fn text(self) -> LogLine {
+    "{@file} holds some other reading, so move it aside and run again"
+  }
+}
+
 pub fn create(folder: Path, shape: Tape) {
   io.make_folders(folder)
   _lock = lock(folder)
@@ -235,6 +244,28 @@ fn write_unsaved(folder: Path, state: Ledger) -> io.File {
 }
 
 fn keep_reading(folder: Path, reading: Reading, attempt: u8) {
+  // A file is only saved under a free name, or over the very same bytes.
+  claim before io.save(path, written, _) {
+    contents_of(path) returned none or contents_of(path) returned some(written)
+  }
+
+  claim if succeeds { io.save(_, reading.bytes, true) returned _ }
+
   io.make_folders("{folder}/readings")
-  io.save("{folder}/readings/{reading.block}.{attempt}", reading.bytes)
+  file: Path = "{folder}/readings/{reading.block}.{attempt}"
+  if contents_of(file) is some(kept) and kept != reading.bytes { fail NameTaken { file } }
+
+  // If an interrupted save left the same bytes there, their name may not be synced yet.
+  io.save(file, reading.bytes)
+}
+
+fn contents_of(file: Path) -> List<u8>? {
+  claim if succeeds {
+    match result {
+      some(contents) => io.read(file, _) returned contents
+      none => any io.read(path, _) failed problem { path == file and problem.reason is :missing }
+    }
+  }
+
+  io.read(file) catch io.Error { reason: :missing, .. } { none }
 }

@@ -27,6 +27,18 @@ test "the image has the latest reading, and the doubtful ones are all kept" {
   expect Fs.files["t/readings/1.1"] == "ab" and Fs.files["t/readings/1.2"] == "cd"
 }
 
+test "a file in readings/ is never replaced, and the reading that wanted its name isn't lost" {
+  var target = opened()
+  Fs.files["t/readings/1.1"] = copy "ab".bytes
+  expect target.read_middle(:doubtful, "cd") fails NameTaken { .. }
+  _ = take target
+  expect open("t") fails NameTaken { .. }
+
+  io.rename("t/readings/1.1", "t/readings/aside")
+  _ = open("t")
+  expect Fs.files["t/readings/aside"] == "ab" and Fs.files["t/readings/1.1"] == "cd"
+}
+
 test "nothing is confirmed once the image has been removed" {
   var target = opened()
   io.remove("t/image")
