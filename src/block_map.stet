@@ -53,10 +53,21 @@ pub fn BlockMap.runs(self) -> List<Run> {
 
 // Whether the block is on the tape, still needs reading and may be read.
 pub fn BlockMap.is_wanted(self, at: Int) -> Bool {
+  // Other claims rest on this and on `is_confirmed`, so a slip in either mustn't carry over to
+  // them.
+  claim result
+    == (0 <= at < @blocks.size
+      and @blocks[at].state is :unreached | :failed | :doubtful
+      and @allowance - @blocks[at].attempts >= 1)
+
   @blocks.get(at) is some(block) and block.state is not :confirmed and block.attempts < @allowance
 }
 
-pub fn BlockMap.is_confirmed(self, at: Int) -> Bool { @blocks.get(at)?.state == :confirmed }
+pub fn BlockMap.is_confirmed(self, at: Int) -> Bool {
+  claim result == (0 <= at < @blocks.size and @blocks[at].state is :confirmed)
+
+  @blocks.get(at)?.state == :confirmed
+}
 
 // Charges one attempt to each block of the span, or to none of them if it returns false.
 pub fn BlockMap.charge(edit self, span: Span) -> Bool {

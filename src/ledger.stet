@@ -34,6 +34,8 @@ pub type Ledger {
       and reading.bytes.size == if reading.verdict is :bad { 0 } else { @tape.block_size }
   }
   claim every at in 1..@unsaved.size { @unsaved[at - 1].block < @unsaved[at].block }
+  // The map is this tape's, and has the allowance that it was set up with.
+  claim @map.blocks.size == @tape.blocks and @map.allowance == @tape.allowance
 
 // Applies a journal's next record. Returns false if it makes no sense there.
 pub fn replay(edit ledger: Ledger?, encoded: [u8]) -> Bool {
@@ -69,6 +71,30 @@ pub fn Ledger.apply(edit self, record: Record) -> Bool {
       record is :saved and has_good_reading(old @unsaved, at)
     }
   }
+
+  // A save is always allowed, and confirms the block of every good reading that was waiting.
+  claim if record is :saved {
+    result and every reading in old @unsaved {
+      if reading.verdict is :good { @map.is_confirmed(reading.block) }
+    }
+  }
+
+  // A charge is refused just if a block is saved or out of allowance, or readings are waiting.
+  claim if record is :charged(span) {
+    is_wanted = every at in span.first..span.first + span.count { (old @map).is_wanted(at) }
+    result == (is_wanted and (old @unsaved).is_empty())
+  }
+
+  // Only a charge costs attempts, and it costs each of its blocks one.
+  claim every at in 0..@map.blocks.size {
+    is_charged = result and record is :charged(span) and span.first <= at < span.first + span.count
+    @map.blocks[at].attempts == (old @map).blocks[at].attempts + if is_charged { 1 } else { 0 }
+  }
+
+  // A sync is in doubt from the record that announces it until the one that follows it.
+  claim @is_syncing == (record is :syncing or (old @is_syncing and record is not :saved))
+
+  claim @tape == old @tape and @record_count == old @record_count + 1
 
   // The readings that wait are just those that were delivered, until they're saved.
   claim if result {
