@@ -28,10 +28,22 @@ spec fn only_advances(was: BlockMap, now: BlockMap) -> Bool {
     }
 }
 
+// The blocks that these runs stand for.
+pub spec fn spread(runs: [Run]) -> [Block] {
+  runs.flat_map(run => range_list(0, run.count).map(_ => run.block))
+}
+
 // Returns none if a block is over its allowance, or there are more than a tape can have.
 pub fn BlockMap.from_runs(allowance: Allowance, runs: [Run]) -> BlockMap? {
+  claim if result is some(map) { map.allowance == allowance and map.blocks == spread(runs) }
+  claim (result is not none)
+    == (spread(runs).size <= tape.max_blocks
+      and every run in runs { run.block.attempts <= allowance })
+
   var blocks = List<Block>()
-  for run in runs {
+  for index, run in runs {
+    invariant blocks == spread(runs[..index])
+
     if run.block.attempts > allowance or run.count > tape.max_blocks - blocks.size { return none }
     blocks.grow_by(run.count, run.block)
   }
@@ -40,8 +52,15 @@ pub fn BlockMap.from_runs(allowance: Allowance, runs: [Run]) -> BlockMap? {
 }
 
 pub fn BlockMap.runs(self) -> List<Run> {
+  claim spread(result) == @blocks
+  claim every run in result { run.block.attempts <= @allowance }
+
   var runs = List<Run>(), first = 0
   for at, block in @blocks {
+    invariant 0 <= first <= at and spread(runs) == @blocks[..first]
+    invariant first == at or at < @blocks.size
+    invariant every earlier in first..at { @blocks[earlier] == @blocks[at] }
+
     if @blocks.get(at + 1) != block {
       runs.push(Run { count: at + 1 - first, block })
       first = at + 1

@@ -133,6 +133,21 @@ test "a power cut or a failure at any step of the copy loses nothing" {
   expect_recovered("..x?.", 4096)
 }
 
+test "a power cut or a failure while the journal is compacted loses no charge and no reading" {
+  var target = opened()
+  target.read_middle(:doubtful, "ab")
+  target.journal.set_checkpoint_size(1)
+  target.charge(Span { first: 0, count: 3 })
+  target.deliver([reading_of("..", 0, 2), reading_of("..", 1, 2)])
+  with_each_fault(() => target.save())
+  _ = take target
+
+  map = copy open("t").ledger.map
+  expect map.blocks.map(block => block.attempts) == [1, 2, 1]
+  expect map.is_confirmed(0) and map.is_confirmed(1) and not map.is_confirmed(2)
+  expect Fs.files["t/image"] == image_of("..x", 2) and Fs.files["t/readings/1.1"] == "ab"
+}
+
 test "wherever the map is cut, it's refused unless it has every record" {
   var target = opened()
   target.read_middle(:doubtful, "ab")

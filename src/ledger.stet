@@ -15,6 +15,9 @@ pub type Record =
 
 pub Record is Bytes { is_saved = true }
 
+// A record reads back as it was written.
+claim every record: Record { bytes.try_decode<Record>(bytes.encode(record)) == record }
+
 pub type Ledger {
   pub readonly tape: Tape,
   pub readonly map: BlockMap,
@@ -59,6 +62,11 @@ fn restore(shape: Tape, runs: [Run], count: Size?) -> Ledger? {
 
 pub fn Ledger.snapshot(self) -> Record {
   require @unsaved.is_empty()
+  proved require not @is_syncing
+
+  // Compacting the journal forgets nothing, and refunds no charge.
+  claim result is :counted_snapshot(shape, runs, count)
+    and restore(shape, runs, count) == Ledger { ..self, has_tally: true }
 
   :counted_snapshot(@tape, @map.runs(), @record_count)
 }
