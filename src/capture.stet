@@ -13,7 +13,7 @@ import server/wal
 import ./block_map { Block, Run }
 import ./ledger { Ledger, Record, replay }
 import ./tally { Tally }
-import ./tape { Reading, Span, Tape }
+import ./tape { BlockSize, Reading, Span, Tape }
 
 const journal_name = "map"
 
@@ -41,10 +41,13 @@ pub NameTaken is Shown {
   }
 }
 
+fn image_path(folder: Path) -> Path { "{folder}/image" }
+fn copy_path(folder: Path) -> Path { "{folder}/image.new" }
+
 pub fn create(folder: Path, shape: Tape) {
   io.make_folders(folder)
   _lock = lock(folder)
-  if io.exists("{folder}/image") or io.exists("{folder}/readings") { fail Refusal.taken }
+  if io.exists(image_path(folder)) or io.exists("{folder}/readings") { fail Refusal.taken }
   if tally.read(folder) is some(count) and count > 0 { fail Refusal.taken }
 
   var state: Ledger? = none
@@ -93,7 +96,7 @@ fn is_cut_short(state: Ledger, tallied: Int?) -> Bool {
 fn has_begun(state: Ledger) -> Bool { state.map.blocks.any(block => block.attempts > 0) }
 
 fn check_image(folder: Path, shape: Tape) {
-  if io.stat("{folder}/image")?.size != shape.size() { fail Refusal.image_changed }
+  if io.stat(image_path(folder))?.size != shape.size() { fail Refusal.image_changed }
 }
 
 // An open capture. After any failure its ledger may be ahead of the disk, so the run has to end.
@@ -127,7 +130,7 @@ pub fn open(folder: Path) -> Capture {
 }
 
 fn make_image(folder: Path, shape: Tape) {
-  image = io.open_to_write("{folder}/image")
+  image = io.open_to_write(image_path(folder))
   image.resize(shape.size())
   image.sync()
 }
@@ -135,28 +138,97 @@ fn make_image(folder: Path, shape: Tape) {
 // After a failed sync, the holes that were being filled may never reach the disk, even if they're
 // written and synced again. Only a new file is safe.
 fn replace_image_with_copy(folder: Path, state: Ledger) {
+  // Only a whole copy takes the image's place, and only once it has been synced.
+  claim before io.rename(from, to, _) {
+    to.display() == image_path(folder).display()
+      and (every block in 0..state.map.blocks.size {
+        if state.map.blocks[block].state is :confirmed | :doubtful {
+          is_copied(block, state.tape.block_size, to.display(), from.display())
+        }
+      })
+      and after io.File.write_at(_, _, _) returned _ { is_synced(from.display()) }
+  }
+
+  claim if succeeds { io.rename(_, image_path(folder), true) returned _ }
+
+  // The original isn't touched.
+  claim before io.File.write_at(file, _, _) { file.name == copy_path(folder).display() }
+  claim before io.File.resize(file, size) {
+    file.name == copy_path(folder).display() and size == state.tape.size()
+  }
+
+  claim before io.remove(path, _) { path == copy_path(folder) }
+
   Log.line("the last run ended while it was syncing the image, so making a fresh copy of that")
-  original = io.open("{folder}/image")
-  io.remove("{folder}/image.new")
-  fresh = io.create_new("{folder}/image.new", replacing: "{folder}/image")
+  original = io.open(image_path(folder))
+  io.remove(copy_path(folder))
+  fresh = io.create_new(copy_path(folder), replacing: image_path(folder))
   fresh.resize(state.tape.size())
 
-  var start = 0
-  for run in state.map.runs() {
-    end = start + run.count * state.tape.block_size
-    if run.block.state is :confirmed | :doubtful {
-      for at in start..end by batch_bytes {
-        piece = original.read_exact(at, min(batch_bytes, end - at)) else fail Refusal.image_changed
-        fresh.write_at(at, piece)
+  var first = 0
+  runs = state.map.runs()
+  for index, run in runs {
+    invariant first == block_map.spread(runs[..index]).size
+    invariant every block in 0..first {
+      if state.map.blocks[block].state is :confirmed | :doubtful {
+        is_copied(block, state.tape.block_size, original.name, fresh.name)
       }
     }
 
-    start = end
+    if run.block.state is :confirmed | :doubtful {
+      copy_blocks(original, fresh, Span { first, count: run.count }, state.tape.block_size)
+    }
+
+    first += run.count
   }
 
   fresh.sync()
   fresh.close()
-  io.rename("{folder}/image.new", "{folder}/image")
+  io.rename(copy_path(folder), image_path(folder))
+}
+
+spec fn is_copied(block: Int, block_size: Int, from: Str, to: Str) -> Bool {
+  any copy_blocks(source, target, span, size) returned _ {
+    source.name == from
+      and target.name == to
+      and size == block_size
+      and span.first <= block < span.first + span.count
+  }
+}
+
+spec fn is_synced(name: Str) -> Bool {
+  any io.File.sync(file) returned _ { file.name == name }
+}
+
+fn copy_blocks(source: io.File, target: io.File, span: Span, block_size: BlockSize) {
+  // Each piece is written where it was read from.
+  claim before io.File.write_at(file, at, piece) {
+    file.name == target.name and any io.File.read_exact(from, offset, _) returned got {
+      from.name == source.name and offset == at and got == some(piece)
+    }
+  }
+
+  // No byte of any block is left out.
+  claim if succeeds {
+    every byte in span.first * block_size..(span.first + span.count) * block_size {
+      is_written(byte)
+    }
+  }
+
+  start = span.first * block_size
+  end = span.end() * block_size
+  var at = start
+  while at < end {
+    invariant start <= at and every byte in start..at { is_written(byte) }
+
+    piece = source.read_exact(at, min(batch_bytes, end - at)) else fail Refusal.image_changed
+    target.write_at(at, piece)
+    at += piece.size
+  }
+}
+
+spec fn is_written(byte: Int) -> Bool {
+  any io.File.write_at(_, at, piece) returned _ { at <= byte < at + piece.size }
 }
 
 // The record is on the disk when this returns.
@@ -230,7 +302,7 @@ fn write_unsaved(folder: Path, state: Ledger) -> io.File {
 
   // The image is opened each time, so that we notice if it has been removed during the run.
   check_image(folder, state.tape)
-  image = io.open_to_write("{folder}/image", create: false)
+  image = io.open_to_write(image_path(folder), create: false)
   for reading in state.unsaved {
     if reading.verdict is :bad { continue }
     if reading.verdict is :doubtful {
