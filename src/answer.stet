@@ -19,6 +19,7 @@ pub type Answer {
   // Once this is set, no more readings are accepted.
   pub readonly is_garbled: Bool = false,
 }
+  claim @span.first <= @next_block <= @span.first + @span.count
 
 type Parsed = whole(Reading, size: Size) | incomplete | garbled
 
@@ -28,6 +29,10 @@ pub fn Answer.new(span: Span, block_size: BlockSize) -> Answer {
 
 // Returns the readings that this chunk completes.
 pub fn Answer.add(edit self, chunk: [u8]) -> List<Reading> {
+  // The span's blocks come in order, and none comes twice.
+  claim @span == old @span and @next_block == old @next_block + result.size
+  claim every index, reading in result { reading.block == old @next_block + index }
+
   @unparsed.extend(chunk)
 
   var readings = List<Reading>(), used = 0
@@ -49,6 +54,13 @@ pub fn Answer.add(edit self, chunk: [u8]) -> List<Reading> {
 }
 
 fn Answer.parse_reading(self, input: [u8]) -> Parsed {
+  // A reading has just the verdict, the number and the bytes that the reader printed.
+  claim if result is :whole(reading, size) {
+    size <= input.size
+      and input[..size] == printed(reading)
+      and reading.bytes.size == if reading.verdict is :bad { 0 } else { @block_size }
+  }
+
   block = @awaited_block() else return :garbled
   for verdict in Verdict.all {
     heading = "{verdict.name} {block}\n"
@@ -66,6 +78,15 @@ fn Answer.parse_reading(self, input: [u8]) -> Parsed {
   }
 
   :garbled
+}
+
+spec fn printed(reading: Reading) -> [u8] {
+  number = signed_decimal(reading.block) + "\n"
+  match reading.verdict {
+    :good => "good " + number + reading.bytes + "end\n"
+    :doubtful => "doubtful " + number + reading.bytes + "end\n"
+    :bad => "bad " + number
+  }
 }
 
 // The first block that the reader hasn't accounted for.

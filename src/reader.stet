@@ -37,6 +37,19 @@ pub fn Reader.attempt(self, edit target: Capture, span: Span) {
 fn Reader.read(self, edit target: Capture, span: Span) -> LogLine? {
   claim exec.run_streaming.calls.size <= 1
 
+  // The reader is asked for just this span, at the tape's block size. A command with no words has
+  // been rejected, and starts nothing.
+  claim before exec.run_streaming(command, _, _, _, _, _) {
+    numbers = ["{span.first}", "{span.count}", "{(old target).ledger.tape.block_size}"]
+    words = command.words()
+    words.is_empty() or words[1..] == @arguments + numbers
+  }
+
+  // No reading is taken for a block that wasn't asked for.
+  claim before Capture.deliver(_, readings) {
+    every reading in readings { span.first <= reading.block < span.first + span.count }
+  }
+
   block_size = target.ledger.tape.block_size
   command =
     exec.any_program(@program, @arguments + ["{span.first}", "{span.count}", "{block_size}"])
