@@ -71,6 +71,16 @@ fn lock(folder: Path) -> io.Lock {
 
 // Reads the map and changes nothing, so it's safe beside a running capture.
 pub fn inspect(folder: Path) -> Ledger {
+  // A map that has fewer records than its tally, or has lost its tally, is never accepted.
+  claim if succeeds {
+    any tally.read(from) returned tallied {
+      from == folder and match tallied {
+        some(count) => count <= result.record_count
+        none => not result.has_tally
+      }
+    }
+  }
+
   // This is read first, since a running capture may add records before we read the journal.
   tallied = tally.read(folder)
   loop {
@@ -110,6 +120,16 @@ pub unique type Capture {
 
 // Locks the capture, and finishes whatever saving a crash interrupted.
 pub fn open(folder: Path) -> Capture {
+  // The journal isn't opened for writing until we hold the lock, and the map has passed inspection.
+  claim before wal.open_blocking(_, _, _) { lock(folder) returned _ and inspect(folder) returned _ }
+
+  // An image whose sync may have failed is never written again.
+  claim before Capture.save(opened) {
+    if opened.ledger.is_syncing { replace_image_with_copy(folder, opened.ledger) returned _ }
+  }
+
+  claim if succeeds { result.ledger.unsaved.is_empty() }
+
   held = lock(folder)
 
   // Opening a journal creates or rewrites it, so first refuse a folder that's wrong or incomplete.
@@ -237,6 +257,11 @@ fn Capture.record(edit self, record: Record) {
     any wal.BlockingLog.append(_, written) returned _ { written == bytes.encode(record) }
   }
 
+  // The tally is never ahead of the journal.
+  claim before Tally.set(_, count) {
+    wal.BlockingLog.append returned _ and count == (old @ledger).record_count + 1
+  }
+
   if not @ledger.apply(record) { panic("a run only makes records that its ledger allows") }
   @journal.append(bytes.encode(record))
   @tally.set(@ledger.record_count)
@@ -244,6 +269,7 @@ fn Capture.record(edit self, record: Record) {
 
 pub fn Capture.charge(edit self, span: Span) {
   claim if succeeds { Capture.record(_, Record.charged(span)) returned _ }
+  claim Capture.record.calls.size <= 1
 
   // Each block still needed reading, had allowance left, and has paid for this attempt.
   claim if succeeds {
@@ -257,6 +283,15 @@ pub fn Capture.charge(edit self, span: Span) {
 }
 
 pub fn Capture.deliver(edit self, take readings: List<Reading>) {
+  // Delivering a reading doesn't confirm its block. Only saving it does.
+  claim before Capture.record(_, record) {
+    if record is :saved { write_unsaved returned _ }
+  }
+
+  claim if succeeds {
+    readings.is_empty() or Capture.record(_, Record.delivered(readings)) returned _
+  }
+
   if readings.is_empty() { return }
   @record(:delivered(readings))
   if @ledger.unsaved.size * @ledger.tape.block_size >= batch_bytes { @save() }
@@ -264,11 +299,28 @@ pub fn Capture.deliver(edit self, take readings: List<Reading>) {
 
 // Moves the delivered readings to the image and readings/, and only then counts them in the map.
 pub fn Capture.save(edit self) {
-  // The record that confirms blocks is only made once every write has been synced.
+  // The record that confirms blocks is only made once they've been written to the image, and then
+  // that very file has been synced.
   claim before Capture.record(_, record) {
     if record is :saved {
-      write_unsaved returned _
-        and after io.File.write_at(_, _, _) returned _ { io.File.sync returned _ }
+      write_unsaved(old @folder, old @ledger) returned _
+        and after io.File.write_at(_, _, _) returned _ {
+          is_synced(image_path(old @folder).display())
+        }
+    }
+  }
+
+  // If that sync fails, the next run has to know of it.
+  claim before io.File.sync(file) {
+    if file.name == image_path(old @folder).display() {
+      Capture.record(_, Record.syncing) returned _
+    }
+  }
+
+  // Every good reading that was waiting has confirmed its block.
+  claim if succeeds {
+    @ledger.unsaved.is_empty() and every reading in (old @ledger).unsaved {
+      if reading.verdict is :good { @ledger.map.is_confirmed(reading.block) }
     }
   }
 
@@ -282,14 +334,20 @@ pub fn Capture.save(edit self) {
 
 // It's safe to repeat this after a crash, since it writes the same bytes to the same places.
 fn write_unsaved(folder: Path, state: Ledger) -> io.File {
-  // Each write is one whole reading, at its own block, which isn't confirmed.
-  claim before io.File.write_at(_, offset, written) {
-    written.size == state.tape.block_size and any reading in state.unsaved {
-      offset == reading.block * state.tape.block_size
-        and written == reading.bytes
-        and not state.map.is_confirmed(reading.block)
-    }
+  claim if succeeds { result.name == image_path(folder).display() }
+
+  // Each write is one whole reading, at its own block of the image, which isn't confirmed.
+  claim before io.File.write_at(file, offset, written) {
+    file.name == image_path(folder).display()
+      and written.size == state.tape.block_size
+      and any reading in state.unsaved {
+        offset == reading.block * state.tape.block_size
+          and written == reading.bytes
+          and not state.map.is_confirmed(reading.block)
+      }
   }
+
+  claim never uses files except [files.read, io.open_to_write, io.File.write_at, keep_reading]
 
   // No reading is left out, and each doubtful one is also kept by itself.
   claim if succeeds {
@@ -322,6 +380,7 @@ fn keep_reading(folder: Path, reading: Reading, attempt: u8) {
   }
 
   claim if succeeds { io.save(_, reading.bytes, true) returned _ }
+  claim never uses files except [files.read, io.make_folders, io.save]
 
   io.make_folders("{folder}/readings")
   file: Path = "{folder}/readings/{reading.block}.{attempt}"

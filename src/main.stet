@@ -2,10 +2,12 @@ import cli
 import exec
 import io
 import sockets
+import server/wal
 import ./capture
 import ./reader { Reader }
 import ./report
 import ./session
+import ./tally
 import ./tape { Allowance, BlockCount, BlockSize, Tape }
 
 // The reader is started once for each attempt, and only after its span has been charged.
@@ -14,6 +16,29 @@ claim before Reader.read(_, _, span) inside Reader.attempt {
 }
 
 claim never uses programs except [Reader.read, exec.check_exists]
+
+// Nothing else makes a record or changes a file, so there's no way round these functions' claims.
+claim never uses capture.Capture.record except [
+  capture.Capture.charge,
+  capture.Capture.deliver,
+  capture.Capture.save,
+]
+
+claim never uses files except [
+  files.read,
+  exec.run_streaming,
+  io.File.sync,
+  capture.create,
+  capture.lock,
+  capture.make_image,
+  capture.replace_image_with_copy,
+  capture.write_unsaved,
+  wal.open_blocking,
+  wal.BlockingLog.append,
+  wal.BlockingLog.checkpoint_if_due,
+  tally.open,
+  tally.Tally.set,
+]
 
 // Captures a fragile tape. Each read is charged in advance, and a saved block is never read again.
 type Action =
