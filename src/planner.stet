@@ -26,6 +26,9 @@ pub fn next_pass(map: BlockMap, stretch: BlockCount) -> Pass? {
   // We give up only when every block is confirmed or out of allowance.
   claim (result is none) == every at in 0..map.blocks.size { not map.is_wanted(at) }
 
+  // The pass has a block to ask for, so a run can't go round without making an attempt.
+  claim if result is some(pass) { pass.next_span(map, stretch, none) is not none }
+
   fewest = try fewest_attempts(map)
   for pass in [Pass.sweep, Pass.edges, Pass.inside] {
     if pass.next_span(map, stretch, none) is not none { return pass }
@@ -35,6 +38,11 @@ pub fn next_pass(map: BlockMap, stretch: BlockCount) -> Pass? {
 }
 
 fn fewest_attempts(map: BlockMap) -> u8? {
+  claim match result {
+    some(attempts) => has_retry(map, attempts, 0)
+    none => every at in 0..map.blocks.size { not map.is_wanted(at) }
+  }
+
   var fewest: u8? = none
   for at, block in map.blocks {
     if map.is_wanted(at) { fewest = min(block.attempts, fewest else block.attempts) }
@@ -43,9 +51,16 @@ fn fewest_attempts(map: BlockMap) -> u8? {
   fewest
 }
 
+spec fn has_retry(map: BlockMap, attempts: u8, from: Int) -> Bool {
+  any at in from..map.blocks.size { map.is_wanted(at) and map.blocks[at].attempts == attempts }
+}
+
 // Returns the attempt that follows `previous` in this pass, or none if the pass is over.
 pub fn Pass.next_span(self, map: BlockMap, stretch: BlockCount, previous: Span?) -> Span? {
   claim if result is some(span) { span.count <= stretch and is_sparing(map, span) }
+  claim if previous is none and self is :retry(attempts) and has_retry(map, attempts, 0) {
+    result is not none
+  }
 
   from = match previous {
     none => 0
@@ -75,6 +90,7 @@ spec fn is_sparing(map: BlockMap, span: Span) -> Bool {
 
 fn Pass.find_start(self, map: BlockMap, stretch: BlockCount, from: Size) -> Size? {
   claim if result is some(at) { map.is_wanted(at) }
+  claim if self is :retry(attempts) and has_retry(map, attempts, from) { result is not none }
 
   // Damage tends to spread, so a sweep leaves alone the stretch that begins at a troubled block.
   var clear_from = 0

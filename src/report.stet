@@ -18,6 +18,11 @@ pub fn totals(map: BlockMap) -> Totals {
   // Every block is counted once, and only a confirmed one is counted as confirmed.
   claim result.confirmed + result.doubtful + result.missing == map.blocks.size
   claim result.confirmed == map.blocks.count(block => block.state is :confirmed)
+  claim result.doubtful == map.blocks.count(block => block.state is :doubtful)
+
+  // The blocks that aren't confirmed are all called out of allowance just if none may be read.
+  claim (result.out_of_allowance == result.doubtful + result.missing)
+    == every at in 0..map.blocks.size { not map.is_wanted(at) }
 
   var confirmed = 0, doubtful = 0, missing = 0, out_of_allowance = 0
   for block in map.blocks {

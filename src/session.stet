@@ -10,15 +10,23 @@ import ./tape { BlockCount, Span }
 pub data Limits { stretch: BlockCount, passes: Int? }
 
 pub fn run(folder: Path, drive: Reader, limits: Limits) -> Totals {
+  // Unless it's limited or canceled, a run only ends with every block confirmed or out of
+  // allowance.
+  claim if succeeds {
+    limits.passes is not none
+      or is_canceled() returned true
+      or result.out_of_allowance == result.doubtful + result.missing
+  }
+
   var target = capture.open(folder), passes = 0
-  while passes != limits.passes and tasks.yield_now() {
+  while passes != limits.passes and not is_canceled() {
     pass = planner.next_pass(target.ledger.map, limits.stretch) else break
     passes += 1
     Log.line("pass {passes}: {pass}")
 
     var previous: Span? = none
     while pass.next_span(target.ledger.map, limits.stretch, previous) is some(span) {
-      if not tasks.yield_now() { break }
+      if is_canceled() { break }
 
       // An attempt is paid for in advance, so cutting it short would waste it.
       tasks.uncanceled(forever, () => drive.attempt(edit target, span))
@@ -28,3 +36,6 @@ pub fn run(folder: Path, drive: Reader, limits: Limits) -> Totals {
 
   report.totals(target.ledger.map)
 }
+
+// Yielding first gives a signal the chance to arrive.
+fn is_canceled() -> Bool { not tasks.yield_now() }
