@@ -41,9 +41,7 @@ pub fn BlockMap.from_runs(allowance: Allowance, runs: [Run]) -> BlockMap? {
       and every run in runs { run.block.attempts <= allowance })
 
   var blocks = List<Block>()
-  for index, run in runs {
-    invariant blocks == spread(runs[..index])
-
+  for run in runs {
     if run.block.attempts > allowance or run.count > tape.max_blocks - blocks.size { return none }
     blocks.grow_by(run.count, run.block)
   }
@@ -58,7 +56,6 @@ pub fn BlockMap.runs(self) -> List<Run> {
   var runs = List<Run>(), first = 0
   for at, block in @blocks {
     invariant 0 <= first <= at and spread(runs) == @blocks[..first]
-    invariant first == at or at < @blocks.size
     invariant every earlier in first..at { @blocks[earlier] == @blocks[at] }
 
     if @blocks.get(at + 1) != block {

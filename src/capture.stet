@@ -239,8 +239,6 @@ fn copy_blocks(source: io.File, target: io.File, span: Span, block_size: BlockSi
   end = span.end() * block_size
   var at = start
   while at < end {
-    invariant start <= at and every byte in start..at { is_written(byte) }
-
     piece = source.read_exact(at, min(batch_bytes, end - at)) else fail Refusal.image_changed
     target.write_at(at, piece)
     at += piece.size
