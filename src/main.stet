@@ -33,11 +33,10 @@ claim never uses files except [
   capture.make_image,
   capture.replace_image_with_copy,
   capture.write_unsaved,
+  capture.Capture.record,
   wal.open_blocking,
-  wal.BlockingLog.append,
   wal.BlockingLog.checkpoint_if_due,
   tally.open,
-  tally.Tally.set,
 ]
 
 // Captures a fragile tape. Each read is charged in advance, and a saved block is never read again.
