@@ -77,18 +77,29 @@ fn image_of(picture: Str, block_size: Int) -> List<u8> {
 
 // Reads each block once. The run ends when the image's sync fails for the last one, which is good.
 fn capture_until_sync_fails(picture: Str, block_size: tape.BlockSize) {
-  create("t", Tape { blocks: picture.size, block_size, allowance: 1 })
-  var target = open("t")
-  for block in 0..picture.size {
-    target.save()
-    target.charge(Span { first: block, count: 1 })
-    target.deliver([reading_of(picture, block, block_size)])
+  // The journal is synced first, and more than once if its file has to grow.
+  for journal_syncs in 1..=4 {
+    io.remove_tree("t")
+    create("t", Tape { blocks: picture.size, block_size, allowance: 1 })
+    var target = open("t")
+    for block in 0..picture.size {
+      target.save()
+      target.charge(Span { first: block, count: 1 })
+      target.deliver([reading_of(picture, block, block_size)])
+    }
+
+    Fs.syncs_before_failure = journal_syncs
+    target.save() catch e {
+      Fs.syncs_before_failure = none
+      if e is not io.Error(_) { continue }
+      expect inspect("t").is_syncing
+      return
+    }
+
+    break
   }
 
-  Fs.syncs_before_failure = 1  // The journal's sync comes first.
-  expect target.save() fails io.Error { .. }
-  Fs.syncs_before_failure = none
-  expect inspect("t").is_syncing
+  panic("the image's sync didn't fail")
 }
 
 fn expect_recovered(picture: Str, block_size: Int) {
@@ -101,6 +112,12 @@ fn expect_recovered(picture: Str, block_size: Int) {
 
 test "the fresh copy of the image has every confirmed and doubtful block" (blocks: List<Verdict>) {
   picture = blocks.map(verdict => [".", "?", "x"][Int(verdict)]).join("") + "."
+  capture_until_sync_fails(picture, 1500)
+  expect_recovered(picture, 1500)
+}
+
+test "the image is copied if its sync fails just after the journal's file has grown" {
+  picture = ".".repeat(25) + "???" + ".".repeat(28)
   capture_until_sync_fails(picture, 1500)
   expect_recovered(picture, 1500)
 }
