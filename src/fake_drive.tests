@@ -1,6 +1,7 @@
 // A tape and its reader, for the tests that run main. The tape remembers what was asked of it,
 // whatever happens to the machine.
 import io
+import sockets
 import tasks
 import ./tape { Span }
 
@@ -25,7 +26,7 @@ pub FakeDrive is Drive {
 //
 //     .  good      ?  doubtful, and different each time    !  the reader exits with 5
 //     x  bad       3  doubtful until its third reading     z  the reader hangs
-//     g  garbled   q  the reader quits with no word
+//     g  garbled   q  the reader quits with no word        l  it hangs, and is good at SIGTERM
 pub fn reader() -> u8 {
   [picture, first, count, _] = Env.args() else panic("the reader takes four arguments")
   span = Span { first: number(first), count: number(count) }
@@ -44,6 +45,10 @@ pub fn reader() -> u8 {
       'q' => break
       '!' => return 5
       'z' => { _ = tasks.sleep(24h) }
+      'l' => {
+        _ = sockets.receive_signals([:term], signals => signals.next())
+        print("good {block}\n{contents(block)}end\n")
+      }
       else => print("good {block}\n{contents(block)}end\n")
     }
   }

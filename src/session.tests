@@ -79,6 +79,16 @@ test "a broken reader ends the run, and what it had read is kept" with scenarios
   })
 }
 
+test "a write that fails after a timeout doesn't spoil the map" with scenarios {
+  with_tape(2, () => {
+    process = start_command(command("lq --timeout 5s"))
+    wait(3s)
+    main_host().edit_disk(disk => { disk.failing_changes = [0] })
+    expect process.wait_for_exit(1m) == 1
+    expect run_command(command("..")).exit_code == 0
+  })
+}
+
 test "the tape isn't read for a capture that's missing, or has lost its image" with scenarios {
   with_tape(4, () => {
     expect run_command("capture u --reader drive ....").stderr.contains("run init first")
