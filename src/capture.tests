@@ -165,6 +165,24 @@ test "a power cut or a failure while the journal is compacted loses no charge an
   expect Fs.files["t/image"] == image_of("..x", 2) and Fs.files["t/readings/1.1"] == "ab"
 }
 
+test "a caller that ignores a failure can't spoil the map, or confirm bytes that were lost" {
+  var target = opened(4096)
+  with_each_fault(() => {
+    target.charge(Span { first: 0, count: 3 })
+    for block in 0..3 {
+      target.deliver([reading_of("...", block, 4096)]) catch _ {}
+      target.save() catch _ {}
+    }
+  })
+
+  _ = take target
+  for block, entry in open("t").ledger.map.blocks {
+    saved = Fs.files["t/image"][block * 4096..(block + 1) * 4096]
+    is_intact = saved == reading_of("...", block, 4096).bytes
+    expect is_intact or entry.state is not :confirmed
+  }
+}
+
 test "wherever the map is cut, it's refused unless it has every record" {
   var target = opened()
   target.read_middle(:doubtful, "ab")

@@ -1,4 +1,5 @@
 // These tests run whole captures on a simulated machine.
+import exec
 import tasks
 import server/scenarios {
   CommandResult, main_host, power_loss, read_file, read_file_bytes, remove_file, run_command,
@@ -86,6 +87,36 @@ test "a write that fails after a timeout doesn't spoil the map" with scenarios {
     main_host().edit_disk(disk => { disk.failing_changes = [0] })
     expect process.wait_for_exit(1m) == 1
     expect run_command(command("..")).exit_code == 0
+  })
+}
+
+test "whichever change fails after a timeout, the rules hold" with scenarios {
+  with_tape(2, () => {
+    process = start_command(command("lq --timeout 5s"))
+    wait(3s)
+    step = each(0..20)
+    main_host().edit_disk(disk => { disk.failing_changes = [step] })
+    expect process.wait_for_exit(1m) == 1
+
+    has_failed = main_host().edit_disk(disk => replace(edit disk.failing_changes, []).is_empty())
+    if step == 19 { expect not has_failed and audit().map.is_confirmed(0) }
+    expect run_command(command("..")).exit_code == 0
+    power_loss()
+    expect report.totals(audit().map).confirmed == 2
+  })
+}
+
+test "a timeout doesn't interrupt the saving of what the reader has printed" with scenarios {
+  scenarios.run(main.main, autostart: false, () => {
+    size = 4 << 20  // A block this large is saved while the reader is still running.
+    output = "good 0\n{"a".repeat(size)}end\n"
+    Exec.register("wide", exec.Script { steps: [:stdout(output), :sleep(24h)] })
+    _ = run_command("init t --blocks 2 --block-size {size}")
+    main_host().set_disk_fault(:slow(20s))
+    process = start_command("capture t --reader wide --timeout 5s")
+    expect process.wait_for_exit(1h) == 1
+    expect process.stderr().ends_with("it took too long\n")
+    expect run_command("report t").stdout.contains("1 confirmed")
   })
 }
 
