@@ -41,6 +41,12 @@ pub NameTaken is Shown {
   }
 }
 
+pub data Halted { reason: LogLine }
+
+pub Halted is Shown {
+  fn text(self) -> LogLine { @reason }
+}
+
 fn image_path(folder: Path) -> Path { "{folder}/image" }
 fn copy_path(folder: Path) -> Path { "{folder}/image.new" }
 
@@ -109,11 +115,14 @@ fn check_image(folder: Path, shape: Tape) {
   if io.stat(image_path(folder))?.size != shape.size() { fail Refusal.image_changed }
 }
 
-// An open capture. After any failure its ledger may be ahead of the disk, so the run has to end.
+// An open capture.
 pub unique type Capture {
   folder: Path,
   journal: wal.BlockingLog,
   tally: Tally,
+  // Once a record or a sync has failed, the ledger may be ahead of the disk. So all later work
+  // fails in the same way, even if a caller has dropped the failure.
+  failure: Halted? = none,
   pub readonly lock: io.Lock,
   pub readonly ledger: Ledger,
 }
@@ -260,8 +269,17 @@ fn Capture.record(edit self, record: Record) {
     wal.BlockingLog.append returned _ and count == (old @ledger).record_count + 1
   }
 
+  // No record follows one that failed.
+  claim if fails { @failure is not none }
+  claim if old @failure is not none { fails and wal.BlockingLog.append never called }
+
+  if @failure is some(earlier) { fail earlier }
   if not @ledger.apply(record) { panic("a run only makes records that its ledger allows") }
-  @journal.append(bytes.encode(record))
+  @journal.append(bytes.encode(record)) catch e {
+    @failure = Halted { reason: "{e}" }
+    fail e
+  }
+
   @tally.set(@ledger.record_count)
 }
 
@@ -322,10 +340,19 @@ pub fn Capture.save(edit self) {
     }
   }
 
+  // A sync that failed isn't tried again, since it could then succeed without saving anything.
+  claim if fails and write_unsaved returned _ { @failure is not none }
+  claim if old @failure is not none { fails and write_unsaved never called }
+
+  if @failure is some(earlier) { fail earlier }
   if @ledger.unsaved.is_empty() { return }
   image = write_unsaved(@folder, @ledger)
   @record(:syncing)
-  image.sync()
+  image.sync() catch e {
+    @failure = Halted { reason: "{e}" }
+    fail e
+  }
+
   @record(:saved)
   @journal.checkpoint_if_due(put => put(bytes.encode(@ledger.snapshot())))
 }

@@ -128,7 +128,7 @@ test "the fresh copy of the image has the whole of a run that's copied in pieces
   expect_recovered("x...??.", block_size)
 }
 
-const most_steps = 40
+const most_steps = 50
 
 // Cuts the power at one of the work's changes to the disk, or else fails that change and cuts the
 // power afterward.

@@ -1,6 +1,7 @@
 // Runs the user's reader command. This is the only module that can move the tape.
 import exec
 import system
+import tasks
 import ./answer { Answer }
 import ./capture { Capture }
 import ./tape { Reading, Span }
@@ -74,7 +75,8 @@ fn Reader.read(self, edit target: Capture, span: Span) -> LogLine? {
   var parser = Answer.new(span, block_size)
   problem: LogLine? = {
     run = exec.run_streaming(command, options, @timeout, stop: stop, chunk => {
-      target.deliver(parser.add(chunk))
+      // The timeout is for the reader, and mustn't interrupt the saving of what it has printed.
+      tasks.uncanceled(forever, () => target.deliver(parser.add(chunk)))
       if parser.is_garbled { fail Garbled {} }
     })
 
