@@ -120,6 +120,21 @@ test "a timeout doesn't interrupt the saving of what the reader has printed" wit
   })
 }
 
+test "runs on a full disk don't use up the allowance" with scenarios {
+  scenarios.run(main.main, autostart: false, () => {
+    size = 1 << 20
+    Exec.register("wide", exec.Script { steps: [:stdout("good 0\n{"a".repeat(size)}end\n")] })
+    _ = run_command("init t --blocks 1 --block-size {size} --allowance 3")
+    _ = run_command("capture t --reader wide --passes 0")
+    main_host().edit_disk(disk => { disk.free_bytes = size / 2 })
+    for _ in 0..3 { expect run_command("capture t --reader wide").exit_code == 1 }
+
+    main_host().edit_disk(disk => { disk.free_bytes = 10 * size })
+    expect run_command("capture t --reader wide").exit_code == 0
+    expect run_command("report t").stdout.contains("confirmed  1/3")
+  })
+}
+
 test "the tape isn't read for a capture that's missing, or has lost its image" with scenarios {
   with_tape(4, () => {
     expect run_command("capture u --reader drive ....").stderr.contains("run init first")
