@@ -183,6 +183,36 @@ test "a caller that ignores a failure can't spoil the map, or confirm bytes that
   }
 }
 
+type Few = Int where 1 <= it <= 8
+type SizeBits = Int where 0 <= it <= 20
+
+test "the least room that allows a charge is enough to save its readings" (
+  count: Few,
+  size_bits: SizeBits,
+) {
+  block_size = 1 << size_bits
+  create("t", Tape { blocks: count, block_size, allowance: 1 })
+  var target = open("t")
+  Fs.free_bytes = 1 << 16
+  loop {
+    target.charge(Span { first: 0, count }) catch _ {
+      expect Fs.free_bytes < 5 * count * block_size + (2 << 20)
+      Fs.free_bytes += 1 << 16
+      continue
+    }
+
+    break
+  }
+
+  // These take the most room: the journal doubles a newline, and a doubtful reading gets a file.
+  for block in 0..count {
+    target.deliver([Reading { block, verdict: :doubtful, bytes: "\n".repeat(block_size).bytes }])
+  }
+
+  target.save()
+  expect target.ledger.map.blocks.all(block => block == Block { attempts: 1, state: :doubtful })
+}
+
 test "wherever the map is cut, it's refused unless it has every record" {
   var target = opened()
   target.read_middle(:doubtful, "ab")
