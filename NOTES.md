@@ -33,6 +33,8 @@ SPEC.md leaves these open. Each has the answer that the program gives today.
   saved by the next `capture`, even with `--passes 0`, and aren't read again.
 - A reader that's missing or isn't executable costs no attempt. One that fails later keeps its
   charge, and the whole blocks that it had printed are saved. Part of a block is dropped.
+- No attempt is charged unless the disk has room for the most that its readings could take: four
+  times their size, 8 KiB a block and 1 MiB. A disk that doesn't give its free space isn't checked.
 - A reader that times out or outlives the tool gets SIGTERM, and SIGKILL 10 s later. The folder stays
   locked until it's gone. `plan` and `report` need no lock.
 - If a run ends while it's syncing the image, the next one first makes a fresh copy of the image,

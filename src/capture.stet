@@ -41,6 +41,14 @@ pub NameTaken is Shown {
   }
 }
 
+pub data NoRoom { span: Span, needed: Int }
+
+pub NoRoom is Shown {
+  fn text(self) -> LogLine {
+    "reading {@span} could take {@needed} bytes of disk, so make that much room or lower --stretch"
+  }
+}
+
 pub data Halted { reason: LogLine }
 
 pub Halted is Shown {
@@ -295,7 +303,20 @@ pub fn Capture.charge(edit self, span: Span) {
     }
   }
 
+  check_room(@lock, span, @ledger.tape.block_size)
   @record(:charged(span))
+}
+
+// An attempt would be wasted if its readings couldn't be kept.
+fn check_room(held: io.Lock, span: Span, block_size: BlockSize) {
+  // A reading may double in the journal, and goes to the image and perhaps to a file of its own.
+  // Those two take whole pages, and the journal's file grows in steps.
+  needed = span.count * (4 * block_size + 2 * 4096) + (1 << 20)
+  match Disk.free_space(held.file) {
+    :ok(free) => if free < needed { fail NoRoom { span, needed } }
+    :failed(:unsupported) => {}  // This kind of disk doesn't say.
+    :failed(reason) => fail reason
+  }
 }
 
 pub fn Capture.deliver(edit self, take readings: List<Reading>) {
