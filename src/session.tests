@@ -169,6 +169,18 @@ test "a map that has been cut short is refused, until the rest of it is copied" 
   })
 }
 
+test "a copy that ran out of room, and so has an empty tally, is refused" with scenarios {
+  with_tape(12, () => {
+    _ = run_command(command("............"))
+    whole = journal_contents()
+    write_file("t/map.0", whole.first_items(whole.size / 2))
+    write_file("t/tally", "")
+    result = run_command(command("..........?."))
+    expect read_file("t/image")?.ends_with("<10><11>") == true
+    expect result.stderr.ends_with("tapesave: {capture.Refusal.cut_short}\n")
+  })
+}
+
 // Reads the map from the disk, and checks it against what the tape went through.
 fn audit() -> Ledger {
   state = main_host().run_function(() => capture.inspect("t") catch e { panic("{e}") })
