@@ -234,6 +234,31 @@ test "wherever the map is cut, it's refused unless it has every record" {
   expect is_accepted
 }
 
+// Makes a capture whose last record is a charge, and returns its map and tally from before that.
+fn before_last_charge() -> (List<u8>, List<u8>) {
+  var target = opened()
+  target.read_middle(:bad, "")
+  earlier = (copy Fs.files["t/map.0"], copy Fs.files["t/tally"])
+  target.charge(Span { first: 1, count: 1 })
+  earlier
+}
+
+test "wherever the tally is cut, a map that has lost a charge is refused" {
+  (map, _) = before_last_charge()
+  Fs.files["t/map.0"] = map
+  whole = copy Fs.files["t/tally"]
+  Fs.files["t/tally"] = whole.first_items(each(0..=whole.size))
+  expect open("t") fails Refusal.cut_short
+}
+
+test "a tally that a crash left behind or torn is mended when the capture is opened" {
+  (map, behind) = before_last_charge()
+  Fs.files["t/tally"] = each(behind, List.filled(behind.size, u8('9')))
+  _ = open("t")
+  Fs.files["t/map.0"] = map
+  expect open("t") fails Refusal.cut_short
+}
+
 test "a copy that didn't reach the tally is refused, but a tally that's behind or torn isn't" {
   var target = opened()
   earlier = copy Fs.files["t/tally"]
