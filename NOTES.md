@@ -12,8 +12,8 @@ SPEC.md leaves these open. Each has the answer that the program gives today.
 - **What about tapes of unknown length, or with blocks of several sizes?** The user gives one size
   and a count. Anything else, such as file marks, is left to the reader.
 - **What if a map has been cut short, and there's no whole copy of it?** It stays refused, since
-  nobody knows what the tape has been through. Emptying `tally` overrides that, and gives up rules
-  2, 3 and 5 for the attempts that were lost.
+  nobody knows what the tape has been through. `printf '%017d\n' 0 0 > tally` overrides that, and
+  gives up rules 2, 3 and 5 for the attempts that were lost.
 
 ## Rules that must always hold
 1. The tape never moves for an attempt that isn't on record, even if the power fails.
@@ -40,8 +40,9 @@ SPEC.md leaves these open. Each has the answer that the program gives today.
 - If a run ends while it's syncing the image, the next one first makes a fresh copy of the image,
   and needs disk space for that.
 - `init` refuses a folder that already has a map, an image, readings or a tally above 0.
-- `capture`, `plan` and `report` refuse a map that has fewer records than its tally, or has lost its
-  tally, and change nothing. A tally that's empty or illegible counts as 0.
+- `capture`, `plan` and `report` refuse a map that has fewer records than its tally, or whose tally
+  is missing or cut short, and change nothing. A tally that's whole but illegible counts as 0, until
+  `capture` mends it.
 - A capture that was set up before there were tallies gets one at its next `capture`. Its loss is
   only noticed once the journal has been compacted.
 - If a doubtful reading's name in readings/ is taken by other bytes, `capture` stops until that file

@@ -145,6 +145,9 @@ pub fn open(folder: Path) -> Capture {
     if opened.ledger.is_syncing { replace_image_with_copy(folder, opened.ledger) returned _ }
   }
 
+  // The tally is never ahead of what the journal has on the disk.
+  claim before tally.open(_, _) { wal.BlockingLog.is_ok returned true }
+
   claim if succeeds { result.ledger.unsaved.is_empty() }
 
   held = lock(folder)
@@ -155,13 +158,18 @@ pub fn open(folder: Path) -> Capture {
   var state: Ledger? = none
   var journal = wal.open_blocking(folder, journal_name, record => replay(edit state, record))
   found = state else fail Refusal.not_set_up
+
+  // What was replayed may not last if the journal had no room for its copy of it.
+  if not journal.is_ok() { fail io.error(folder, :full) }
+
   if not has_begun(found) { make_image(folder, found.tape) }
   if found.is_syncing { replace_image_with_copy(folder, found) }
 
   // A snapshot looks at every block, so a long tape has them less often.
   journal.set_checkpoint_size(max(batch_bytes, found.tape.blocks))
 
-  var opened = Capture { folder, journal, tally: tally.open(folder), lock: held, ledger: found }
+  counter = tally.open(folder, found.record_count)
+  var opened = Capture { folder, journal, tally: counter, lock: held, ledger: found }
   opened.save()
   opened
 }

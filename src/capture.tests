@@ -267,7 +267,7 @@ test "a copy that didn't reach the tally is refused, but a tally that's behind o
 
   io.remove("t/tally")
   expect open("t") fails Refusal.cut_short
-  Fs.files["t/tally"] = each(earlier, [], List.filled(earlier.size, u8('9')))
+  Fs.files["t/tally"] = each(earlier, List.filled(earlier.size, u8('9')))
   expect open("t").ledger.map.is_confirmed(1)
 }
 

@@ -1,5 +1,6 @@
 // These tests run whole captures on a simulated machine.
 import exec
+import io
 import tasks
 import server/scenarios {
   CommandResult, main_host, power_loss, read_file, read_file_bytes, remove_file, run_command,
@@ -230,6 +231,17 @@ test "whatever fails, the rules hold and the next run finishes the job" with sce
 
     expect finished.map.is_confirmed(0) and finished.map.is_confirmed(3)
     expect kept.all(reading => kept_readings(1).has(reading))
+  })
+}
+
+test "whatever fails, the tally that the next run mends isn't ahead of the map" with scenarios {
+  set_time_limit(120s)
+  with_tape(1, () => {
+    _ = simulate(() => run_command(command(".")))
+    _ = run_command(command(". --passes 0"))
+    main_host().run_function(() => io.sync("t/tally") catch e { panic("{e}") })
+    power_loss()
+    _ = audit()
   })
 }
 

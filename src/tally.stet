@@ -2,20 +2,29 @@
 // unfinished copy, looks just like one that a crash interrupted, so only this can tell them apart.
 //
 // A count is written once its record is on the disk, and isn't synced. So a power cut can leave the
-// tally behind the journal, or illegible, but never ahead of it.
+// tally behind the journal, or illegible, but never ahead of it. The file is made whole and keeps
+// its size, so no crash can leave it short.
 import io
 
 pub fn create(folder: Path) { io.save("{folder}/tally", encode(0)) }
 
-// Returns none if there's no tally. One that's illegible vouches for nothing, and so counts as 0.
+// Returns none if the tally is missing or cut short. One that's illegible vouches for nothing, and
+// so counts as 0.
 pub fn read(folder: Path) -> Int? {
   contents = io.read("{folder}/tally") catch io.Error { reason: :missing, .. } { return none }
+  if contents.size < encode(0).size { return none }
   decode(contents) else 0
 }
 
 pub type Tally { file: io.File }
 
-pub fn open(folder: Path) -> Tally { Tally { file: io.open_to_write("{folder}/tally") } }
+// Brings the tally up to date, and makes one for a capture that's from before there were tallies.
+pub fn open(folder: Path, count: Size) -> Tally {
+  if read(folder) is none { create(folder) }
+  opened = Tally { file: io.open_to_write("{folder}/tally") }
+  opened.set(count)
+  opened
+}
 
 // Falling behind is safe, so a failure mustn't waste the attempt that has just been paid for.
 pub fn Tally.set(self, count: Size) {
