@@ -182,6 +182,21 @@ test "a copy that ran out of room, and so has an empty tally, is refused" with s
   })
 }
 
+test "with the map and tally from a backup, a saved block still isn't replaced" with scenarios {
+  with_tape(4, () => {
+    _ = run_command(command(".x.. --passes 1"))
+    (map, tally) = (journal_contents(), read_file("t/tally") else "")
+    expect run_command(command("....")).exit_code == 0
+    asked = requests()
+
+    write_file("t/map.0", map)
+    write_file("t/tally", tally)
+    result = run_command(command("????"))
+    expect read_file("t/image") == "<00><01><02><03>" and requests() == asked
+    expect result.exit_code == 1 and result.stderr.contains("block 2 of the image")
+  })
+}
+
 // Reads the map from the disk, and checks it against what the tape went through.
 fn audit() -> Ledger {
   state = main_host().run_function(() => capture.inspect("t") catch e { panic("{e}") })
