@@ -39,6 +39,37 @@ test "a file in readings/ is never replaced, and the reading that wanted its nam
   expect Fs.files["t/readings/aside"] == "ab" and Fs.files["t/readings/1.1"] == "cd"
 }
 
+test "a block is only charged if its bytes in the image are blank, or are kept in readings/" {
+  var target = opened()
+  history = each("", "x", "?", "?x", "x?")
+  for attempt in history.bytes {
+    if attempt == '?' { target.read_middle(:doubtful, "ab") } else { target.read_middle(:bad, "") }
+  }
+
+  has_readings = each(true, false)
+  if not has_readings { io.remove_tree("t/readings") }
+  held = each("\0\0", "\0z", "z\0", "ab")
+  io.open_to_write("t/image").write_at(2, held)
+
+  earlier = inspect("t")
+  first = each(0, 1)
+  span = Span { first, count: each(2, 3) - first }
+  if held == "\0\0" or (held == "ab" and has_readings and history.has('?')) {
+    target.charge(span)
+  } else {
+    expect target.charge(span) fails _
+    expect inspect("t") == earlier
+  }
+}
+
+test "an image that was put there after init is never resized" {
+  create("t", Tape { blocks: 3, block_size: 2, allowance: 4 })
+  foreign = "z".repeat(each(1..10))
+  io.save("t/image", foreign)
+  { _ = open("t") } catch Refusal.image_changed {}
+  expect Fs.files["t/image"] == foreign.bytes
+}
+
 test "nothing is confirmed once the image has been removed" {
   var target = opened()
   io.remove("t/image")
