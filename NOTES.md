@@ -13,7 +13,8 @@ SPEC.md leaves these open. Each has the answer that the program gives today.
   and a count. Anything else, such as file marks, is left to the reader.
 - **What if a map has been cut short, and there's no whole copy of it?** It stays refused, since
   nobody knows what the tape has been through. `printf '%017d\n' 0 0 > tally` overrides that, and
-  gives up rules 2, 3 and 5 for the attempts that were lost.
+  forgets the attempts that were lost, which gives up rule 2. What they saved still isn't written
+  over, unless the user blanks it (see README.md).
 
 ## Rules that must always hold
 1. The tape never moves for an attempt that isn't on record, even if the power fails.
@@ -35,6 +36,8 @@ SPEC.md leaves these open. Each has the answer that the program gives today.
   charge, and the whole blocks that it had printed are saved. Part of a block is dropped.
 - No attempt is charged unless the disk has room for the most that its readings could take: four
   times their size, 8 KiB a block and 1 MiB. A disk that doesn't give its free space isn't checked.
+- No block is charged unless its bytes in the image are all zeros, or match one of its files in
+  readings/. Otherwise `capture` stops there. An image is only resized if it's empty.
 - A reader that times out or outlives the tool gets SIGTERM, and SIGKILL 10 s later. The folder stays
   locked until it's gone. `plan` and `report` need no lock.
 - If a run ends while it's syncing the image, the next one first makes a fresh copy of the image,

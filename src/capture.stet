@@ -41,6 +41,14 @@ pub NameTaken is Shown {
   }
 }
 
+pub data Unaccounted { block: Int }
+
+pub Unaccounted is Shown {
+  fn text(self) -> LogLine {
+    "block {@block} of the image has bytes that neither the map nor readings/ accounts for"
+  }
+}
+
 pub data NoRoom { span: Span, needed: Int }
 
 pub NoRoom is Shown {
@@ -57,6 +65,10 @@ pub Halted is Shown {
 
 fn image_path(folder: Path) -> Path { "{folder}/image" }
 fn copy_path(folder: Path) -> Path { "{folder}/image.new" }
+
+fn reading_path(folder: Path, block: Int, attempt: Int) -> Path {
+  "{folder}/readings/{block}.{attempt}"
+}
 
 pub fn create(folder: Path, shape: Tape) {
   io.make_folders(folder)
@@ -176,7 +188,8 @@ pub fn open(folder: Path) -> Capture {
 
 fn make_image(folder: Path, shape: Tape) {
   image = io.open_to_write(image_path(folder))
-  image.resize(shape.size())
+  if image.size() == 0 { image.resize(shape.size()) }
+  check_image(folder, shape)
   image.sync()
 }
 
@@ -312,7 +325,33 @@ pub fn Capture.charge(edit self, span: Span) {
   }
 
   check_room(@lock, span, @ledger.tape.block_size)
+  check_replaceable(@folder, @ledger, span)
   @record(:charged(span))
+}
+
+// If the map is older than the image, or readings/ has lost a file, the image may have the only
+// copy of a reading. So a block is only read if it's blank, or its bytes are in readings/ too.
+fn check_replaceable(folder: Path, state: Ledger, span: Span) {
+  check_image(folder, state.tape)
+  image = io.open(image_path(folder))
+  size = state.tape.block_size
+  for block in span.first..span.end() {
+    held = image.read_exact(block * size, size) else fail Refusal.image_changed
+    if held.all(byte => byte == 0) { continue }
+    if not is_kept(folder, block, state.map.blocks[block].attempts, held) {
+      fail Unaccounted { block }
+    }
+  }
+}
+
+fn is_kept(folder: Path, block: Int, attempts: Int, held: [u8]) -> Bool {
+  for attempt in reverse 1..=attempts {
+    if contents_of(reading_path(folder, block, attempt)) is some(kept) and kept == held {
+      return true
+    }
+  }
+
+  false
 }
 
 // An attempt would be wasted if its readings couldn't be kept.
@@ -437,7 +476,7 @@ fn keep_reading(folder: Path, reading: Reading, attempt: u8) {
   claim never uses files except [files.read, io.make_folders, io.save]
 
   io.make_folders("{folder}/readings")
-  file: Path = "{folder}/readings/{reading.block}.{attempt}"
+  file = reading_path(folder, reading.block, attempt)
   if contents_of(file) is some(kept) and kept != reading.bytes { fail NameTaken { file } }
 
   // If an interrupted save left the same bytes there, their name may not be synced yet.

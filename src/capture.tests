@@ -70,10 +70,13 @@ test "an image that was put there after init is never resized" {
   expect Fs.files["t/image"] == foreign.bytes
 }
 
-test "nothing is confirmed once the image has been removed" {
+test "nothing is charged or confirmed once the image has been removed" {
   var target = opened()
+  target.charge(Span { first: 1, count: 1 })
   io.remove("t/image")
-  expect target.read_middle(:good, "ab") fails Refusal.image_changed
+  expect target.charge(Span { first: 2, count: 1 }) fails Refusal.image_changed
+  target.deliver([Reading { block: 1, verdict: :good, bytes: "ab".bytes }])
+  expect target.save() fails Refusal.image_changed
   expect not target.ledger.map.is_confirmed(1)
 }
 

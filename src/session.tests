@@ -193,7 +193,7 @@ test "with the map and tally from a backup, a saved block still isn't replaced" 
     write_file("t/tally", tally)
     result = run_command(command("????"))
     expect read_file("t/image") == "<00><01><02><03>" and requests() == asked
-    expect result.exit_code == 1 and result.stderr.contains("block 2 of the image")
+    expect result.exit_code == 1 and result.stderr.contains("block 3 of the image")
   })
 }
 
