@@ -37,6 +37,13 @@ test "init never replaces a capture or an image" with scenarios {
   })
 }
 
+test "init doesn't replace someone's own file named tally" with scenarios {
+  with_tool(() => {
+    write_file("t/tally", "shelf 4: 31 reels\n")
+    expect run_command(init) == refusal(:taken)
+  })
+}
+
 test "numbers that are out of range are refused" with scenarios {
   with_tool(() => {
     option = each("blocks 0", "blocks 4294967297", "block-size 0", "allowance 0", "allowance 256")
