@@ -37,10 +37,13 @@ test "init never replaces a capture or an image" with scenarios {
   })
 }
 
-test "init doesn't replace someone's own file named tally" with scenarios {
+test "init refuses a folder where a capture would replace someone's own file" with scenarios {
   with_tool(() => {
-    write_file("t/tally", "shelf 4: 31 reels\n")
+    name = each("tally", "image", "image.new", "readings", "readings/0.1")
+    notes = "shelf 4: 31 reels\n".repeat(each(1..=3))
+    write_file("t/{name}", notes)
     expect run_command(init) == refusal(:taken)
+    expect read_file("t/{name}") == notes
   })
 }
 
