@@ -42,7 +42,8 @@ SPEC.md leaves these open. Each has the answer that the program gives today.
   locked until it's gone. `plan` and `report` need no lock.
 - If a run ends while it's syncing the image, the next one first makes a fresh copy of the image,
   and needs disk space for that.
-- `init` refuses a folder that already has a map, an image, readings or a tally above 0.
+- `init` refuses a folder that already has a map, or anything named image, image.new, readings or
+  tally, apart from a tally of 0.
 - `capture`, `plan` and `report` refuse a map that has fewer records than its tally, or whose tally
   is missing or cut short, and change nothing. A tally that's whole but illegible counts as 0, until
   `capture` mends it.

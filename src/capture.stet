@@ -73,8 +73,8 @@ fn reading_path(folder: Path, block: Int, attempt: Int) -> Path {
 pub fn create(folder: Path, shape: Tape) {
   io.make_folders(folder)
   _lock = lock(folder)
-  if io.exists(image_path(folder)) or io.exists("{folder}/readings") { fail Refusal.taken }
-  if tally.read(folder) is some(count) and count > 0 { fail Refusal.taken }
+  needed: List<Path> = [image_path(folder), copy_path(folder), "{folder}/readings"]
+  if needed.any(path => io.exists(path)) or tally.is_taken(folder) { fail Refusal.taken }
 
   var state: Ledger? = none
   var journal = wal.open_blocking(folder, journal_name, record => replay(edit state, record))

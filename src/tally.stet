@@ -8,6 +8,11 @@ import io
 
 pub fn create(folder: Path) { io.save("{folder}/tally", encode(0)) }
 
+// Whether `create` would replace anything but a new tally, which an interrupted init may have left.
+pub fn is_taken(folder: Path) -> Bool {
+  io.exists("{folder}/tally") and io.read("{folder}/tally") != encode(0).bytes
+}
+
 // Returns none if the tally is missing or cut short. One that's illegible vouches for nothing, and
 // so counts as 0.
 pub fn read(folder: Path) -> Int? {
