@@ -162,6 +162,13 @@ test "the fresh copy of the image has the whole of a run that's copied in pieces
   expect_recovered("x...??.", block_size)
 }
 
+test "a copy that doesn't fit doesn't leave the disk full" {
+  capture_until_sync_fails("...", 4096)
+  Disk.write_at.answer_next(:failed(:full))
+  expect replace_image_with_copy("t", inspect("t")) fails io.Error { reason: :full, .. }
+  expect not Fs.files.has("t/image.new")
+}
+
 const most_steps = 50
 
 // Cuts the power at one of the work's changes to the disk, or else fails that change and cuts the
