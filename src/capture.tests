@@ -191,6 +191,14 @@ test "a power cut or a failure at any step of the copy loses nothing" {
   expect_recovered("..x?.", 4096)
 }
 
+test "a failure at any step of the copy leaves no extra file" {
+  capture_until_sync_fails("..x?.", 4096)
+  names = io.list_names("t")
+  Fs.failing_changes = [each(0..most_steps)]
+  { _ = open("t") } catch _ {}
+  expect io.list_names("t") == names
+}
+
 test "a power cut or a failure while the journal is compacted loses no charge and no reading" {
   var target = opened()
   target.read_middle(:doubtful, "ab")
