@@ -175,7 +175,12 @@ pub fn open(folder: Path) -> Capture {
   if not journal.is_ok() { fail io.error(folder, :full) }
 
   if not has_begun(found) { make_image(folder, found.tape) }
-  if found.is_syncing { replace_image_with_copy(folder, found) }
+  if found.is_syncing {
+    replace_image_with_copy(folder, found) catch e {
+      discard_copy(folder)
+      fail e
+    }
+  }
 
   // A snapshot looks at every block, so a long tape has them less often.
   journal.set_checkpoint_size(max(batch_bytes, found.tape.blocks))
@@ -243,6 +248,14 @@ fn replace_image_with_copy(folder: Path, state: Ledger) {
   fresh.sync()
   fresh.close()
   io.rename(copy_path(folder), image_path(folder))
+}
+
+// A copy that failed may have filled the disk.
+fn discard_copy(folder: Path) {
+  claim before io.remove(path, _) { path == copy_path(folder) }
+  claim never uses files except [io.remove]
+
+  as_cleanup(() => io.remove(copy_path(folder))) catch e { Log.line("couldn't remove {e}") }
 }
 
 spec fn is_copied(block: Int, block_size: Int, from: Str, to: Str) -> Bool {

@@ -163,9 +163,9 @@ test "the fresh copy of the image has the whole of a run that's copied in pieces
 }
 
 test "a copy that doesn't fit doesn't leave the disk full" {
-  capture_until_sync_fails("...", 4096)
-  Disk.write_at.answer_next(:failed(:full))
-  expect replace_image_with_copy("t", inspect("t")) fails io.Error { reason: :full, .. }
+  capture_until_sync_fails("xxxxxxx.", 1 << 20)
+  Fs.free_bytes = 4 << 20
+  expect open("t") fails io.Error { path: "t/image.new", reason: :full, .. }
   expect not Fs.files.has("t/image.new")
 }
 

@@ -32,6 +32,7 @@ claim never uses files except [
   capture.lock,
   capture.make_image,
   capture.replace_image_with_copy,
+  capture.discard_copy,
   capture.write_unsaved,
   capture.Capture.record,
   wal.open_blocking,
