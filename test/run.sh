@@ -53,6 +53,15 @@ echo "a source that can't be opened costs only one attempt"
 check 1 'it exited with 1' "$PROGRAM" capture absent --stretch 2 --reader "$dd_reader" nothing
 check 0 'missing    0/4       2-8' "$PROGRAM" report absent
 
+echo "dd.sh refuses a source that it can't seek in, such as a tape drive, and reads none of it"
+mkfifo stream
+exec 7<> stream
+head -c 8192 source >&7
+"$PROGRAM" init streamed --blocks 4 --block-size 512
+check 1 "can't seek" "$PROGRAM" capture streamed --reader "$dd_reader" stream
+head -c 512 <&7 | cmp -n 512 - source
+exec 7>&-
+
 # This reader gives one block, and then waits for the file go, or for 30 s. It ignores SIGTERM.
 cat > slow <<'END'
 #!/bin/sh
