@@ -61,6 +61,9 @@ head -c 8192 source >&7
 check 1 "can't seek" "$PROGRAM" capture streamed --reader "$dd_reader" stream
 head -c 512 <&7 | cmp -n 512 - source
 exec 7>&-
+for device in /dev/zero /dev/null; do
+  check 1 "can't seek" "$dd_reader" "$device" 1 1 512
+done
 
 # This reader gives one block, and then waits for the file go, or for 30 s. It ignores SIGTERM.
 cat > slow <<'END'
