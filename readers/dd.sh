@@ -1,10 +1,16 @@
 #!/bin/sh
-# A reader for a file or a device that dd can seek in: dd.sh SOURCE FIRST COUNT BLOCK_SIZE
+# A reader for a file or a block device: dd.sh SOURCE FIRST COUNT BLOCK_SIZE
 #
 # For a tape drive, position the tape once before the loop, as `mt -f "$source" seek "$block"`
-# does, and leave out dd's skip.
+# does, and leave out dd's skip and the test below.
 set -eu
 source=$1 block=$2 end=$(($2 + $3)) size=$4
+
+# In anything else, dd's skip would wear blocks that weren't charged, and land on the wrong one.
+if [ ! -f "$source" ] && [ ! -b "$source" ]; then
+  echo "dd.sh: can't seek in $source, which isn't a file or a block device" >&2
+  exit 1
+fi
 
 buffer=$(mktemp)
 trap 'rm -f "$buffer"' EXIT
