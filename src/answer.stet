@@ -33,10 +33,15 @@ pub fn Answer.add(edit self, chunk: [u8]) -> List<Reading> {
   claim @span == old @span and @next_block == old @next_block + result.size
   claim every index, reading in result { reading.block == old @next_block + index }
 
+  // The readings are just what the reader printed, however its output was split.
+  claim old @unparsed + chunk == result.flat_map(reading => printed(reading)) + @unparsed
+
   @unparsed.extend(chunk)
 
   var readings = List<Reading>(), used = 0
   while used < @unparsed.size and not @is_garbled {
+    invariant @unparsed[..used] == readings.flat_map(reading => printed(reading))
+
     match @parse_reading(@unparsed[used..]) {
       :whole(reading, size) => {
         used += size

@@ -21,6 +21,8 @@ const grace = 10s
 
 // Charges the span, reads it and saves whatever that gave, even if the reader then broke.
 pub fn Reader.attempt(self, edit target: Capture, span: Span) {
+  claim after Reader.read(_, _, _) returned _ { Capture.save called }
+
   // A mistyped command shouldn't cost an attempt.
   exec.check_exists(exec.any_program(@program)) catch e {
     fail Broken { reason: "the reader can't be run: {e}" }
@@ -51,6 +53,11 @@ fn Reader.read(self, edit target: Capture, span: Span) -> LogLine? {
     every reading in readings { span.first <= reading.block < span.first + span.count }
   }
 
+  // We make up no bytes, and change no verdict.
+  claim before Capture.deliver(_, readings) {
+    Answer.add returned readings or every reading in readings { reading.verdict is :bad }
+  }
+
   block_size = target.ledger.tape.block_size
   command =
     exec.any_program(@program, @arguments + ["{span.first}", "{span.count}", "{block_size}"])
@@ -75,6 +82,13 @@ fn Reader.read(self, edit target: Capture, span: Span) -> LogLine? {
   var parser = Answer.new(span, block_size)
   problem: LogLine? = {
     run = exec.run_streaming(command, options, @timeout, stop: stop, chunk => {
+      // No reading is dropped on its way to the journal.
+      claim if succeeds {
+        any Answer.add(_, output) returned readings {
+          output == chunk and Capture.deliver(_, readings) returned _
+        }
+      }
+
       // The timeout is for the reader, and mustn't interrupt the saving of what it has printed.
       tasks.uncanceled(forever, () => target.deliver(parser.add(chunk)))
       if parser.is_garbled { fail Garbled {} }
