@@ -18,13 +18,16 @@ pub type BlockMap { pub readonly allowance: Allowance, pub readonly blocks: List
   claim every block in @blocks { block.attempts <= @allowance }
   claim every method { only_advances(old self, self) }
 
-// No charge is ever refunded, and a confirmed block is neither charged nor demoted.
+// No charge is ever refunded, a confirmed block is neither charged nor demoted, and a doubtful one
+// never goes missing.
 spec fn only_advances(was: BlockMap, now: BlockMap) -> Bool {
   now.allowance == was.allowance
     and now.blocks.size == was.blocks.size
     and every at in 0..was.blocks.size {
       now.blocks[at].attempts >= was.blocks[at].attempts
         and (was.blocks[at].state is not :confirmed or now.blocks[at] == was.blocks[at])
+        and (was.blocks[at].state is not :doubtful
+          or now.blocks[at].state is :doubtful | :confirmed)
     }
 }
 
@@ -122,6 +125,9 @@ pub fn BlockMap.note(edit self, block: Int, verdict: Verdict) {
   claim every at in 0..@blocks.size {
     @is_confirmed(at) == ((old self).is_confirmed(at) or (at == block and verdict is :good))
   }
+
+  // Recovery's copy leaves out the missing blocks, so one that has bytes mustn't count as missing.
+  claim verdict is :bad or @blocks[block].state is :doubtful | :confirmed
 
   @blocks[block].state = state_after(@blocks[block].state, verdict)
 }

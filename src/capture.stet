@@ -337,6 +337,11 @@ pub fn Capture.charge(edit self, span: Span) {
     }
   }
 
+  claim before Capture.record(_, _) {
+    check_room(_, span, (old @ledger).tape.block_size) returned _
+      and check_replaceable(old @folder, old @ledger, span) returned _
+  }
+
   check_room(@lock, span, @ledger.tape.block_size)
   check_replaceable(@folder, @ledger, span)
   @record(:charged(span))
