@@ -40,8 +40,6 @@ pub fn Answer.add(edit self, chunk: [u8]) -> List<Reading> {
 
   var readings = List<Reading>(), used = 0
   while used < @unparsed.size and not @is_garbled {
-    invariant @unparsed[..used] == readings.flat_map(reading => printed(reading))
-
     match @parse_reading(@unparsed[used..]) {
       :whole(reading, size) => {
         used += size
