@@ -45,7 +45,7 @@ SPEC.md leaves these open. Each has the answer that the program gives today.
 - `init` refuses a folder that already has a map, or anything named image, image.new, readings or
   tally, apart from a tally of 0.
 - `capture`, `plan` and `report` refuse a map that has fewer records than its tally, or whose tally
-  is missing or cut short, and change nothing. A tally that's whole but illegible counts as 0, until
+  is missing or has the wrong size, and change nothing. One that's just illegible counts as 0, until
   `capture` mends it.
 - A capture that was set up before there were tallies gets one at its next `capture`. Its loss is
   only noticed once the journal has been compacted.

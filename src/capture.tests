@@ -292,11 +292,11 @@ fn before_last_charge() -> (List<u8>, List<u8>) {
   earlier
 }
 
-test "wherever the tally is cut, a map that has lost a charge is refused" {
+test "whatever the tally's size, a map that has lost a charge is refused" {
   (map, _) = before_last_charge()
   Fs.files["t/map.0"] = map
-  whole = copy Fs.files["t/tally"]
-  Fs.files["t/tally"] = whole.first_items(each(0..=whole.size))
+  padded = concat([Fs.files["t/tally"], "\n"])
+  Fs.files["t/tally"] = padded.first_items(each(0..=padded.size))
   expect open("t") fails Refusal.cut_short
 }
 

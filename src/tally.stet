@@ -13,11 +13,11 @@ pub fn is_taken(folder: Path) -> Bool {
   io.exists("{folder}/tally") and io.read("{folder}/tally") != encode(0).bytes
 }
 
-// Returns none if the tally is missing or cut short. One that's illegible vouches for nothing, and
-// so counts as 0.
+// Returns none if the tally is missing or has the wrong size. One that's illegible vouches for
+// nothing, and so counts as 0.
 pub fn read(folder: Path) -> Int? {
   contents = io.read("{folder}/tally") catch io.Error { reason: :missing, .. } { return none }
-  if contents.size < encode(0).size { return none }
+  if contents.size != encode(0).size { return none }
   decode(contents) else 0
 }
 
