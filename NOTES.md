@@ -7,6 +7,12 @@ SPEC.md leaves these open. Each has the answer that the program gives today.
   agree don't confirm a block, since a drive can return the same wrong bytes every time.
 - **Is a charge refunded if the reader never reached the block?** No. Nobody can tell how far the
   tape really moved.
+- **Is it refunded if the reader couldn't even start,** as with a script whose #! line is missing or
+  wrong? No, so each such run costs an attempt. A refund would be safe there, but "no charge is ever
+  refunded" would no longer hold.
+- **Should the map hold a checksum of each reading?** It doesn't, so damage to a confirmed block, or
+  the loss of an earlier file in readings/, goes unnoticed. Checksums and a command to verify them
+  would catch both, and make the map several times larger.
 - **Can an allowance be raised later?** No. It's the same for every block, and is fixed when the
   capture is set up.
 - **What about tapes of unknown length, or with blocks of several sizes?** The user gives one size
