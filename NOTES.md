@@ -44,8 +44,8 @@ SPEC.md leaves these open. Each has the answer that the program gives today.
   times their size, 8 KiB a block and 1 MiB. A disk that doesn't give its free space isn't checked.
 - No block is charged unless its bytes in the image are all zeros, or match one of its files in
   readings/. Otherwise `capture` stops there. An image is only resized if it's empty.
-- A reader that times out or outlives the tool gets SIGTERM, and SIGKILL 10 s later. The folder stays
-  locked until it's gone. `plan` and `report` need no lock.
+- A reader that times out or outlives the tool gets SIGTERM, and SIGKILL 10 s later. The folder
+  stays locked until it's gone. `plan` and `report` need no lock.
 - If a run ends while it's syncing the image, the next one first makes a fresh copy of the image,
   and needs disk space for that.
 - `init` refuses a folder that already has a map, or anything named image, image.new, readings or
