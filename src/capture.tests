@@ -1,8 +1,10 @@
 import codec
 import system { FakeDisk, FakeLog }
+import unix { FakeProcess }
 import ./tape { Verdict }
 
 with Fs, Disk, FileInfo, FileControl = FakeDisk.new(), Log = FakeLog.new()
+with Process = FakeProcess.new()
 
 fn opened(block_size: tape.BlockSize = 2) -> Capture {
   create("t", Tape { blocks: 3, block_size, allowance: 4 })
@@ -253,13 +255,76 @@ test "the least room that allows a charge is enough to save its readings" (
     break
   }
 
-  // These take the most room: the journal doubles a newline, and a doubtful reading gets a file.
-  for block in 0..count {
-    target.deliver([Reading { block, verdict: :doubtful, bytes: "\n".repeat(block_size).bytes }])
+  target.save_largest_readings(Span { first: 0, count })
+  expect target.ledger.map.blocks.all(block => block == Block { attempts: 1, state: :doubtful })
+}
+
+// These take the most room: the journal doubles a newline, and a doubtful reading gets a file.
+fn Capture.save_largest_readings(edit self, span: Span) {
+  newlines = "\n".repeat(@ledger.tape.block_size)
+  for block in span.first..span.end() {
+    @deliver([Reading { block, verdict: :doubtful, bytes: newlines.bytes }])
   }
 
-  target.save()
-  expect target.ledger.map.blocks.all(block => block == Block { attempts: 1, state: :doubtful })
+  @save()
+}
+
+// One fake reports the limit, and another enforces it.
+fn limit_file_size(limit: Int) {
+  Process.limits[:file_size] = (limit, unix.unlimited)
+  Fs.max_file_size = limit
+}
+
+// Raises the limit until a run opens the capture and charges the span.
+fn charged_under_least_limit(span: Span) -> Capture {
+  earlier = inspect("t")
+  var limit = 0
+  while limit <= 1 << 30 {
+    limit_file_size(limit)
+    {
+      var target = open("t")
+      target.charge(span)
+      return target
+    } catch e {
+      expect "{e}".contains("limit")
+      expect inspect("t") == earlier
+    }
+
+    limit += limit / 8 + 1000
+  }
+
+  panic("even 1 GiB was refused")
+}
+
+test "a limit on file size either refuses an attempt for free, or lets its readings be saved" {
+  set_time_limit(120s)
+  (block_size, count) = each((1, 1), (1, 300), (4096, 40), (200_000, 1), (1 << 20, 5))
+
+  // The journal grows with each attempt. Far along the tape, the image is the larger file.
+  attempts = if block_size == 1 << 20 { 2 } else { 10 }
+  start = if block_size == 1 { 0 } else { each(0, (24 << 20) / block_size) }
+  create("t", Tape { blocks: start + attempts * count, block_size, allowance: 1 })
+  if each(true, false) { _ = open("t") }  // This makes the image while there's no limit.
+
+  for attempt in 0..attempts {
+    span = Span { first: start + attempt * count, count }
+    var target = charged_under_least_limit(span)
+    target.save_largest_readings(span)
+  }
+
+  expect inspect("t").map.blocks[start..].all(block => block.state is :doubtful)
+}
+
+test "a limit on file size that stops a recovery is named, and loses nothing" {
+  capture_until_sync_fails("..xxxxx?.", 4096)
+
+  // A torn record makes the journal copy itself.
+  if each(true, false) { Fs.files["t/map.0"].extend("\n1 2 torn") }
+  limit_file_size(each(0..12) * 4096)
+  { _ = open("t") } catch e { expect "{e}".contains("limit") }
+
+  limit_file_size(unix.unlimited)
+  expect_recovered("..xxxxx?.", 4096)
 }
 
 test "wherever the map is cut, it's refused unless it has every record" {
