@@ -42,6 +42,8 @@ SPEC.md leaves these open. Each has the answer that the program gives today.
   charge, and the whole blocks that it had printed are saved. Part of a block is dropped.
 - No attempt is charged unless the disk has room for the most that its readings could take: four
   times their size, 8 KiB a block and 1 MiB. A disk that doesn't give its free space isn't checked.
+- Under a limit on file size, no attempt is charged unless one file could hold the whole image, and
+  could hold that much room plus twice the map.
 - No block is charged unless its bytes in the image are all zeros, or match one of its files in
   readings/. Otherwise `capture` stops there. An image is only resized if it's empty.
 - A reader that times out or outlives the tool gets SIGTERM, and SIGKILL 10 s later. The folder

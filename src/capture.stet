@@ -9,6 +9,7 @@
 // that from the journal, and the tape isn't read again.
 import bytes
 import io
+import unix
 import server/wal
 import ./block_map { Block, Run }
 import ./ledger { Ledger, Record, replay }
@@ -57,12 +58,21 @@ pub NoRoom is Shown {
   }
 }
 
+pub data SizeLimited { limit: Int, needed: Int }
+
+pub SizeLimited is Shown {
+  fn text(self) -> LogLine {
+    "a file could reach {@needed} bytes, so raise the limit on file size (ulimit -f) from {@limit}"
+  }
+}
+
 pub data Halted { reason: LogLine }
 
 pub Halted is Shown {
   fn text(self) -> LogLine { @reason }
 }
 
+fn map_paths(folder: Path) -> [Path; 2] { ["{folder}/map.0", "{folder}/map.1"] }
 fn image_path(folder: Path) -> Path { "{folder}/image" }
 fn copy_path(folder: Path) -> Path { "{folder}/image.new" }
 
@@ -152,6 +162,20 @@ pub fn open(folder: Path) -> Capture {
   // The journal isn't opened for writing until we hold the lock, and the map has passed inspection.
   claim before wal.open_blocking(_, _, _) { lock(folder) returned _ and inspect(folder) returned _ }
 
+  claim if succeeds { result.ledger.unsaved.is_empty() }
+
+  held = lock(folder)
+
+  // Opening a journal creates or rewrites it, so first refuse a folder that's wrong or incomplete.
+  shape = inspect(folder).tape
+
+  recover(folder, held) catch e {
+    check_size_limit(folder, shape, 0)  // If that may be to blame, the user has to hear of it.
+    fail e
+  }
+}
+
+fn recover(folder: Path, take held: io.Lock) -> Capture {
   // An image whose sync may have failed is never written again.
   claim before Capture.save(opened) {
     if opened.ledger.is_syncing { replace_image_with_copy(folder, opened.ledger) returned _ }
@@ -161,11 +185,6 @@ pub fn open(folder: Path) -> Capture {
   claim before tally.open(_, _) { wal.BlockingLog.is_ok returned true }
 
   claim if succeeds { result.ledger.unsaved.is_empty() }
-
-  held = lock(folder)
-
-  // Opening a journal creates or rewrites it, so first refuse a folder that's wrong or incomplete.
-  _ = inspect(folder)
 
   var state: Ledger? = none
   var journal = wal.open_blocking(folder, journal_name, record => replay(edit state, record))
@@ -338,10 +357,12 @@ pub fn Capture.charge(edit self, span: Span) {
   }
 
   claim before Capture.record(_, _) {
-    check_room(_, span, (old @ledger).tape.block_size) returned _
+    check_size_limit(old @folder, (old @ledger).tape, span.count) returned _
+      and check_room(_, span, (old @ledger).tape.block_size) returned _
       and check_replaceable(old @folder, old @ledger, span) returned _
   }
 
+  check_size_limit(@folder, @ledger.tape, span.count)
   check_room(@lock, span, @ledger.tape.block_size)
   check_replaceable(@folder, @ledger, span)
   @record(:charged(span))
@@ -372,16 +393,37 @@ fn is_kept(folder: Path, block: Int, attempts: Int, held: [u8]) -> Bool {
   false
 }
 
+// A reading may double in the journal, and goes to the image and perhaps to a file of its own.
+// Those two take whole pages, and the journal's file grows in steps.
+fn room_for(readings: Int, block_size: BlockSize) -> Int {
+  readings * (4 * block_size + 2 * 4096) + (1 << 20)
+}
+
 // An attempt would be wasted if its readings couldn't be kept.
 fn check_room(held: io.Lock, span: Span, block_size: BlockSize) {
-  // A reading may double in the journal, and goes to the image and perhaps to a file of its own.
-  // Those two take whole pages, and the journal's file grows in steps.
-  needed = span.count * (4 * block_size + 2 * 4096) + (1 << 20)
+  needed = room_for(span.count, block_size)
   match Disk.free_space(held.file) {
     :ok(free) => if free < needed { fail NoRoom { span, needed } }
     :failed(:unsupported) => {}  // This kind of disk doesn't say.
     :failed(reason) => fail reason
   }
+}
+
+// No write may go past the limit on file size, even in an image that's already that long.
+fn check_size_limit(folder: Path, shape: Tape, readings: Int) {
+  limit = match Process.resource_limit(:file_size) {
+    :ok(soft, _) => soft
+    :failed(reason) => fail reason
+  }
+
+  if limit == unix.unlimited { return }
+
+  // The journal counts twice, since a snapshot can be longer than the records that it replaces.
+  var journal_size = room_for(readings, shape.block_size)
+  for path in map_paths(folder) { journal_size += 2 * io.open(path).size() }
+
+  needed = max(shape.size(), journal_size)
+  if limit < needed { fail SizeLimited { limit, needed } }
 }
 
 pub fn Capture.deliver(edit self, take readings: List<Reading>) {

@@ -278,9 +278,7 @@ fn limit_file_size(limit: Int) {
 // Raises the limit until a run opens the capture and charges the span.
 fn charged_under_least_limit(span: Span) -> Capture {
   earlier = inspect("t")
-  var limit = 0
-  while limit <= 1 << 30 {
-    limit_file_size(limit)
+  while Fs.max_file_size <= 1 << 30 {
     {
       var target = open("t")
       target.charge(span)
@@ -290,14 +288,13 @@ fn charged_under_least_limit(span: Span) -> Capture {
       expect inspect("t") == earlier
     }
 
-    limit += limit / 8 + 1000
+    limit_file_size(Fs.max_file_size * 9 / 8 + 1000)
   }
 
   panic("even 1 GiB was refused")
 }
 
 test "a limit on file size either refuses an attempt for free, or lets its readings be saved" {
-  set_time_limit(120s)
   (block_size, count) = each((1, 1), (1, 300), (4096, 40), (200_000, 1), (1 << 20, 5))
 
   // The journal grows with each attempt. Far along the tape, the image is the larger file.
@@ -306,6 +303,7 @@ test "a limit on file size either refuses an attempt for free, or lets its readi
   create("t", Tape { blocks: start + attempts * count, block_size, allowance: 1 })
   if each(true, false) { _ = open("t") }  // This makes the image while there's no limit.
 
+  limit_file_size(0)
   for attempt in 0..attempts {
     span = Span { first: start + attempt * count, count }
     var target = charged_under_least_limit(span)
