@@ -1,0 +1,11 @@
+# Runs a command, keeps what it prints in the file out, and checks its exit code and some text.
+check() {
+  expected_code=$1 text=$2
+  shift 2
+  code=0
+  "$@" > out 2>&1 || code=$?
+  if [ "$code" != "$expected_code" ] || ! grep -qF -- "$text" out; then
+    echo "$*: expected $expected_code and '$text', but got $code: $(cat out)"
+    exit 1
+  fi
+}
