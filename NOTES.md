@@ -7,9 +7,8 @@ SPEC.md leaves these open. Each has the answer that the program gives today.
   agree don't confirm a block, since a drive can return the same wrong bytes every time.
 - **Is a charge refunded if the reader never reached the block?** No. Nobody can tell how far the
   tape really moved.
-- **Is it refunded if the reader couldn't even start,** as with a script whose #! line is missing or
-  wrong? No, so each such run costs an attempt. A refund would be safe there, but "no charge is ever
-  refunded" would no longer hold.
+- **Is it refunded if the reader couldn't even start,** as with `#!/usr/bin/env nosuch`? No, so each
+  such run costs an attempt.
 - **Should the map hold a checksum of each reading?** It doesn't, so damage to a confirmed block, or
   the loss of an earlier file in readings/, goes unnoticed. Checksums and a command to verify them
   would catch both, and make the map several times larger.
@@ -38,8 +37,9 @@ SPEC.md leaves these open. Each has the answer that the program gives today.
 - Retries take the blocks with the fewest attempts first.
 - An attempt that a crash interrupts stays charged. Its readings that had reached the journal are
   saved by the next `capture`, even with `--passes 0`, and aren't read again.
-- A reader that's missing or isn't executable costs no attempt. One that fails later keeps its
-  charge, and the whole blocks that it had printed are saved. Part of a block is dropped.
+- The reader is checked before each attempt, as README.md says. Its `#!` line is read as Linux reads
+  it: the interpreter's name has to end within 256 bytes, and isn't looked for on the PATH.
+- If a reader fails, the whole blocks that it had printed are saved. Part of a block is dropped.
 - No attempt is charged unless the disk has room for the most that its readings could take: four
   times their size, 8 KiB a block and 1 MiB. A disk that doesn't give its free space isn't checked.
 - Under a limit on file size, no attempt is charged unless one file could hold the whole image, and

@@ -371,8 +371,13 @@ pub fn Capture.charge(edit self, span: Span) {
 // If the map is older than the image, or readings/ has lost a file, the image may have the only
 // copy of a reading. So a block is only read if it's blank, or its bytes are in readings/ too.
 fn check_replaceable(folder: Path, state: Ledger, span: Span) {
+  claim never uses files except [files.read, io.open_to_write]
+  claim before io.open_to_write(_, creates, _) { not creates }
+
   check_image(folder, state.tape)
-  image = io.open(image_path(folder))
+
+  // Opening it to write means that no attempt is charged for an image that we may only read.
+  image = io.open_to_write(image_path(folder), create: false)
   size = state.tape.block_size
   for block in span.first..span.end() {
     held = image.read_exact(block * size, size) else fail Refusal.image_changed

@@ -33,6 +33,7 @@ claim never uses files except [
   capture.make_image,
   capture.replace_image_with_copy,
   capture.discard_copy,
+  capture.check_replaceable,
   capture.write_unsaved,
   capture.Capture.record,
   wal.open_blocking,

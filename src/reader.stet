@@ -4,6 +4,7 @@ import system
 import tasks
 import ./answer { Answer }
 import ./capture { Capture }
+import ./first_line
 import ./tape { Reading, Span }
 
 pub data Reader { program: Setting, arguments: List<Text>, timeout: Duration }
@@ -23,8 +24,15 @@ const grace = 10s
 pub fn Reader.attempt(self, edit target: Capture, span: Span) {
   claim after Reader.read(_, _, _) returned _ { Capture.save called }
 
-  // A mistyped command shouldn't cost an attempt.
-  exec.check_exists(exec.any_program(@program)) catch e {
+  // A mistyped command, or a script that can't start, shouldn't cost an attempt.
+  claim before Capture.charge(_, _) {
+    exec.check_exists returned _ and first_line.check(@program) returned _
+  }
+
+  {
+    exec.check_exists(exec.any_program(@program))
+    first_line.check(@program)
+  } catch e {
     fail Broken { reason: "the reader can't be run: {e}" }
   }
 

@@ -1,5 +1,6 @@
 // These tests run whole captures on a simulated machine.
 import exec
+import file_details
 import io
 import tasks
 import server/scenarios {
@@ -78,6 +79,28 @@ test "a broken reader ends the run, and what it had read is kept" with scenarios
 
     expect run_command(command("....")).exit_code == 0
     expect requests() == "0-2 3 2 1" and read_file("t/image") == "<00><01><02><03>"
+  })
+}
+
+fn install_reader(contents: Str, mode: u16) {
+  write_file("/bin/drive", contents)
+  main_host().run_function(() => file_details.chmod("/bin/drive", mode) catch e { panic("{e}") })
+}
+
+test "a reader's first line is checked before each attempt" with scenarios {
+  with_tape(4, () => {
+    process = start_command(command("...."))
+    wait(1s)
+    install_reader("echo bad $1\n", 0o755)
+    expect process.wait_for_exit(1m) == 1 and process.stderr().contains("#!")
+    expect requests() == "0-2" and audit().map.blocks[3].attempts == 0
+  })
+}
+
+test "a reader that can be run but not read isn't checked" with scenarios {
+  with_tape(4, () => {
+    install_reader("echo bad $1\n", 0o111)
+    expect run_command(command("....")).exit_code == 0
   })
 }
 

@@ -42,6 +42,12 @@ echo "a source that can't be opened costs only one attempt"
 check 1 'it exited with 1' "$PROGRAM" capture absent --stretch 2 --reader "$dd_reader" nothing
 check 0 'missing    0/4       2-8' "$PROGRAM" report absent
 
+echo "an image that can't be written, such as a link out of the folder, costs nothing"
+mv absent/image elsewhere
+ln -s ../elsewhere absent/image
+check 1 'denied' "$PROGRAM" capture absent --reader "$dd_reader" source
+check 0 'missing    0/4       2-8' "$PROGRAM" report absent
+
 echo "dd.sh refuses a source that it can't seek in, such as a tape drive, and reads none of it"
 mkfifo stream
 exec 7<> stream
