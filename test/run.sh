@@ -69,6 +69,12 @@ check 0 'missing    0/4       0-63' "$PROGRAM" report capped
 check 0 '64 confirmed' capture_under $((1 << 30))
 cmp sound capped/image
 
+echo "init gives the map the umask's permissions, like the other files"
+for pair in 002:664 022:644 077:600; do
+  (umask "${pair%:*}" && "$PROGRAM" init "$pair" --blocks 1 --block-size 512)
+  for name in tally map.0 map.1; do check 0 "${pair#*:}" stat -c %a "$pair/$name"; done
+done
+
 # This reader gives one block, and then waits for the file go, or for 30 s. It ignores SIGTERM.
 cat > slow <<'END'
 #!/bin/sh
