@@ -1,4 +1,5 @@
 import codec
+import file_details
 import system { FakeDisk, FakeLog }
 import unix { FakeProcess }
 import ./tape { Verdict }
@@ -406,4 +407,50 @@ test "a capture that was set up before there were tallies goes on, and gets one"
   var target = open("t")
   target.read_middle(:good, "abcd")
   expect inspect("t").map.is_confirmed(1) and tally.read("t") == 4
+}
+
+fn mode_of(name: Str) -> Int? { file_details.metadata("t/{name}", true)?.mode }
+
+test "whatever stopped an earlier init, each file gets the mode that the umask gives" {
+  shape = Tape { blocks: 3, block_size: 2, allowance: 4 }
+  (umask, mode) = each((0o002, 0o664), (0o077, 0o600))
+
+  // The earlier init may have had another umask, unless it's the one that takes effect.
+  is_same_umask = each(true, false)
+  Fs.default_umask = if is_same_umask { umask } else { 0o022 }
+  with_each_fault(() => create("t", shape))
+  Fs.default_umask = umask
+  create("t", shape) catch Refusal.taken {
+    if not is_same_umask { return }
+  }
+
+  Disk.restart(0)
+  _ = open("t")
+  for name in ["map.0", "map.1", "tally", "image"] { expect mode_of(name) == mode }
+}
+
+test "recovering, compacting and a second init leave the map's modes as they are" {
+  _ = opened()
+  (first, second) = each((0o600, 0o600), (0o664, 0o640))
+  file_details.chmod("t/map.0", first)
+  file_details.chmod("t/map.1", second)
+  Fs.default_umask = each(0o002, 0o077)
+  Fs.files["t/map.0"].extend("\n1 2 torn")
+
+  var target = open("t")
+  target.journal.set_checkpoint_size(1)
+  target.read_middle(:good, "ab")
+  _ = take target
+  expect opened() fails Refusal.taken
+  expect mode_of("map.0") == first and mode_of("map.1") == second
+}
+
+test "another account's private map.torn doesn't stop a recovery" {
+  _ = opened()
+  io.save("t/map.torn", "from an earlier crash")
+  file_details.chmod("t/map.torn", 0)
+  Fs.files["t/map.0"].extend("\n1 2 torn")
+  var target = open("t")
+  target.read_middle(:good, "ab")
+  expect Log.lines.any(line => line.contains("couldn't be saved in map.torn"))
 }
