@@ -8,6 +8,7 @@
 // A reading goes to the journal first. So if a crash interrupts its saving, the next run finishes
 // that from the journal, and the tape isn't read again.
 import bytes
+import file_details
 import io
 import unix
 import server/wal
@@ -72,7 +73,7 @@ pub Halted is Shown {
   fn text(self) -> LogLine { @reason }
 }
 
-fn map_paths(folder: Path) -> [Path; 2] { ["{folder}/map.0", "{folder}/map.1"] }
+fn map_path(folder: Path, number: Int) -> Path { "{folder}/{journal_name}.{number}" }
 fn image_path(folder: Path) -> Path { "{folder}/image" }
 fn copy_path(folder: Path) -> Path { "{folder}/image.new" }
 
@@ -90,11 +91,23 @@ pub fn create(folder: Path, shape: Tape) {
   var journal = wal.open_blocking(folder, journal_name, record => replay(edit state, record))
   if state is not none { fail Refusal.taken }
 
+  // The journal makes its files private, while the tally gets what the umask gives.
   tally.create(folder)
+  set_map_mode(folder, tally.mode(folder))
 
   // The first run makes the image, so that setting up takes effect with this one write.
   runs: List<Run> = [Run { count: shape.blocks, block: Block {} }]
   journal.append(bytes.encode(Record.counted_snapshot(shape, runs, 0)))
+}
+
+fn set_map_mode(folder: Path, mode: Int) {
+  for number in 0..=1 {
+    file = io.open_to_write(map_path(folder, number), create: false)
+
+    // On a disk such as exFAT, all files have one mode, and setting it can fail.
+    if file_details.metadata_of(file).mode != mode { file_details.set_metadata(file, mode: mode) }
+    file.sync()
+  }
 }
 
 fn lock(folder: Path) -> io.Lock {
@@ -425,7 +438,7 @@ fn check_size_limit(folder: Path, shape: Tape, readings: Int) {
 
   // The journal counts twice, since a snapshot can be longer than the records that it replaces.
   var journal_size = room_for(readings, shape.block_size)
-  for path in map_paths(folder) { journal_size += 2 * io.open(path).size() }
+  for number in 0..=1 { journal_size += 2 * io.open(map_path(folder, number)).size() }
 
   needed = max(shape.size(), journal_size)
   if limit < needed { fail SizeLimited { limit, needed } }

@@ -4,9 +4,15 @@
 // A count is written once its record is on the disk, and isn't synced. So a power cut can leave the
 // tally behind the journal, or illegible, but never ahead of it. The file is made whole and keeps
 // its size, so no crash can leave it short.
+import file_details
 import io
 
-pub fn create(folder: Path) { io.save("{folder}/tally", encode(0)) }
+pub fn create(folder: Path) {
+  io.remove("{folder}/tally")  // Saving over an earlier one would keep its permissions.
+  io.save("{folder}/tally", encode(0))
+}
+
+pub fn mode(folder: Path) -> Int { file_details.metadata_of(io.open("{folder}/tally")).mode }
 
 // Whether `create` would replace anything but a new tally, which an interrupted init may have left.
 pub fn is_taken(folder: Path) -> Bool {
