@@ -47,6 +47,31 @@ test "init refuses a folder where a capture would replace someone's own file" wi
   })
 }
 
+fn look_at_folder() -> CommandResult {
+  run_command(each("report t", "plan t", "capture t --reader true"))
+}
+
+test "a copy that has lost its map is called unfinished" with scenarios {
+  with_tool(() => {
+    if each(true, false) {
+      write_file("t/image", "AABB")
+      write_file("t/tally", "00000000000000005\n00000000000000005\n")
+    } else {
+      write_file("t/readings/1.1", "B?")
+    }
+
+    expect look_at_folder() == refusal(:cut_short)
+  })
+}
+
+test "init is advised for a folder that only has the user's own files" with scenarios {
+  with_tool(() => {
+    write_file("t/label.txt", "Reel 12\n")
+    expect look_at_folder() == refusal(:not_set_up)
+    expect run_command(init).exit_code == 0
+  })
+}
+
 test "numbers that are out of range are refused" with scenarios {
   with_tool(() => {
     option = each("blocks 0", "blocks 4294967297", "block-size 0", "allowance 0", "allowance 256")
