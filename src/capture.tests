@@ -454,3 +454,44 @@ test "another account's private map.torn doesn't stop a recovery" {
   target.read_middle(:good, "ab")
   expect Log.lines.any(line => line.contains("couldn't be saved in map.torn"))
 }
+
+// Removes the file if the size is none.
+fn cut_to(name: Str, size: Int?) {
+  match size {
+    some(kept) => Fs.files["t/{name}"].truncate(kept)
+    none => io.remove("t/{name}")
+  }
+}
+
+test "whatever a copy has lost, init is advised just where it would succeed" {
+  stage = each("new", "begun", "compacted")
+  var target = opened()
+  if stage == "compacted" { target.journal.set_checkpoint_size(1) }
+  if stage != "new" { target.read_middle(:good, "ab") }
+  _ = take target
+
+  // The journal's first line has 15 bytes.
+  cut_to("map.0", each(none, 0, 5, 15, 30, 1 << 20))
+  cut_to("map.1", each(none, 0, 30, 1 << 20))
+  cut_to("tally", each(none, 0, 1 << 20))
+  match each("image", "image.new", "readings", "label") {
+    "image" => {}
+    name => io.rename("t/image", "t/{name}")
+  }
+
+  files = copy Fs.files
+  advice = {
+    _ = if each(true, false) { inspect("t") } else { open("t").ledger }
+    return
+  } catch e {
+    "{e}"
+  }
+
+  expect Fs.files == files
+  create("t", Tape { blocks: 1, block_size: 1, allowance: 1 }) catch _ {
+    expect ["unfinished", "damaged", "image is missing"].any(words => advice.contains(words))
+    return
+  }
+
+  expect advice == "{Refusal.not_set_up}"
+}
