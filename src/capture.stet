@@ -84,8 +84,7 @@ fn reading_path(folder: Path, block: Int, attempt: Int) -> Path {
 pub fn create(folder: Path, shape: Tape) {
   io.make_folders(folder)
   _lock = lock(folder)
-  needed: List<Path> = [image_path(folder), copy_path(folder), "{folder}/readings"]
-  if needed.any(path => io.exists(path)) or tally.is_taken(folder) { fail Refusal.taken }
+  if is_taken(folder) { fail Refusal.taken }
 
   var state: Ledger? = none
   var journal = wal.open_blocking(folder, journal_name, record => replay(edit state, record))
@@ -98,6 +97,20 @@ pub fn create(folder: Path, shape: Tape) {
   // The first run makes the image, so that setting up takes effect with this one write.
   runs: List<Run> = [Run { count: shape.blocks, block: Block {} }]
   journal.append(bytes.encode(Record.counted_snapshot(shape, runs, 0)))
+}
+
+// Whether the folder rules out `init`, even if no record can be read from it.
+fn is_taken(folder: Path) -> Bool {
+  needed: List<Path> = [image_path(folder), copy_path(folder), "{folder}/readings"]
+  needed.any(path => io.exists(path)) or tally.is_taken(folder) or has_half_a_map(folder)
+}
+
+// The journal makes both of its files before it writes to either, so no crash leaves this.
+fn has_half_a_map(folder: Path) -> Bool {
+  [0, 1].any(number => {
+    is_written = io.stat(map_path(folder, number)) is some(file) and file.size > 0
+    is_written and not io.exists(map_path(folder, 1 - number))
+  })
 }
 
 fn set_map_mode(folder: Path, mode: Int) {
@@ -130,17 +143,18 @@ pub fn inspect(folder: Path) -> Ledger {
     }
   }
 
-  // This is read first, since a running capture may add records before we read the journal.
+  // These come first, since another run may add records and files before we read the journal.
   tallied = tally.read(folder)
+  no_records = if is_taken(folder) { Refusal.cut_short } else { Refusal.not_set_up }
   loop {
     var state: Ledger? = none
     wal.read(folder, journal_name, record => replay(edit state, record)) catch e {
       if e.cause is :busy { continue }  // A running capture has just compacted the journal.
-      if e.cause is :missing { fail Refusal.not_set_up }
+      if e.cause is :missing { fail no_records }
       fail e
     }
 
-    found = state else fail Refusal.not_set_up
+    found = state else fail no_records
     if is_cut_short(found, tallied) { fail Refusal.cut_short }
     if has_begun(found) { check_image(folder, found.tape) }
     return found
