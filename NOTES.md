@@ -1,25 +1,7 @@
 # Notes
 
 ## Open questions
-SPEC.md leaves these open. Each has the answer that the program gives today.
-
-- **What makes a reading doubtful?** The reader says so, block by block. Doubtful readings that
-  agree don't confirm a block, since a drive can return the same wrong bytes every time.
-- **Is a charge refunded if the reader never reached the block?** No. Nobody can tell how far the
-  tape really moved.
-- **Is it refunded if the reader couldn't even start,** as with `#!/usr/bin/env nosuch`? No, so each
-  such run costs an attempt.
-- **Should the map hold a checksum of each reading?** It doesn't, so damage to a confirmed block, or
-  the loss of an earlier file in readings/, goes unnoticed. Checksums and a command to verify them
-  would catch both, and make the map several times larger.
-- **Can an allowance be raised later?** No. It's the same for every block, and is fixed when the
-  capture is set up.
-- **What about tapes of unknown length, or with blocks of several sizes?** The user gives one size
-  and a count. Anything else, such as file marks, is left to the reader.
-- **What if a map has been cut short, and there's no whole copy of it?** It stays refused, since
-  nobody knows what the tape has been through. `printf '%017d\n' 0 0 > tally` overrides that, and
-  forgets the attempts that were lost, which gives up rule 2. What they saved still isn't written
-  over, unless the user blanks it (see README.md).
+None.
 
 ## Rules that must always hold
 1. The tape never moves for an attempt that isn't on record, even if the power fails.
@@ -29,8 +11,21 @@ SPEC.md leaves these open. Each has the answer that the program gives today.
 5. Nothing replaces a confirmed block, least of all a doubtful reading.
 6. Readings that conflict are all kept.
 7. The tool doesn't give up on a block that has allowance left.
+8. No charge is ever refunded, even if the reader never reached the block, or didn't start.
+9. An attempt that's refused for the reader's first line, or for a limit on file size, isn't
+   charged and doesn't move the tape.
+10. Captures that earlier versions made still open and go on.
 
 ## Other rules
+- Only the reader vouches for a block. Doubtful readings that agree don't confirm it, since a drive
+  can return the same wrong bytes every time.
+- The map holds no checksums.
+- The allowance is the same for every block, and is fixed when the capture is set up.
+- A tape has one block size and a known length. Anything else, such as file marks, is left to the
+  reader.
+- A map that has been cut short stays refused, since nobody knows what the tape has been through.
+  `printf '%017d\n' 0 0 > tally` overrides that, and forgets the attempts that were lost, which
+  gives up rule 2. What they saved isn't written over, unless the user blanks it (see README.md).
 - Only the pass over easy stretches asks for several blocks at once, and only for blocks that have
   never been charged. With an allowance of 1, every block is asked for alone.
 - That pass skips the stretch that begins at a bad or doubtful block, up to the next confirmed one.
@@ -45,7 +40,8 @@ SPEC.md leaves these open. Each has the answer that the program gives today.
 - Under a limit on file size, no attempt is charged unless one file could hold the whole image, and
   could hold that much room plus twice the map.
 - No block is charged unless its bytes in the image are all zeros, or match one of its files in
-  readings/. Otherwise `capture` stops there. An image is only resized if it's empty.
+  readings/. Otherwise `capture` stops there, as it does if it may not write the image. An image is
+  only resized if it's empty.
 - A reader that times out or outlives the tool gets SIGTERM, and SIGKILL 10 s later. The folder
   stays locked until it's gone. `plan` and `report` need no lock.
 - If a run ends while it's syncing the image, the next one first makes a fresh copy of the image,
