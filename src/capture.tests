@@ -296,10 +296,16 @@ fn charged_under_least_limit(span: Span) -> Capture {
 }
 
 test "a limit on file size either refuses an attempt for free, or lets its readings be saved" {
-  (block_size, count) = each((1, 1), (1, 300), (4096, 40), (200_000, 1), (1 << 20, 5))
+  (block_size, count, attempts) = each(
+    (1, 1, 10),
+    (1, 300, 10),
+    (4096, 40, 10),
+    (200_000, 1, 10),
+    (1 << 20, 5, 2),
+    (1 << 20, 3, 1),
+  )
 
   // The journal grows with each attempt. Far along the tape, the image is the larger file.
-  attempts = if block_size == 1 << 20 { 2 } else { 10 }
   start = if block_size == 1 { 0 } else { each(0, (24 << 20) / block_size) }
   create("t", Tape { blocks: start + attempts * count, block_size, allowance: 1 })
   if each(true, false) { _ = open("t") }  // This makes the image while there's no limit.
