@@ -189,6 +189,14 @@ pub fn open(folder: Path) -> Capture {
   // The journal isn't opened for writing until we hold the lock, and the map has passed inspection.
   claim before wal.open_blocking(_, _, _) { lock(folder) returned _ and inspect(folder) returned _ }
 
+  // An image whose sync may have failed is never written again.
+  claim before Capture.save(opened) {
+    if opened.ledger.is_syncing { replace_image_with_copy(folder, opened.ledger) returned _ }
+  }
+
+  // The tally is never ahead of what the journal has on the disk.
+  claim before tally.open(_, _) { wal.BlockingLog.is_ok returned true }
+
   claim if succeeds { result.ledger.unsaved.is_empty() }
 
   held = lock(folder)
@@ -203,14 +211,6 @@ pub fn open(folder: Path) -> Capture {
 }
 
 fn recover(folder: Path, take held: io.Lock) -> Capture {
-  // An image whose sync may have failed is never written again.
-  claim before Capture.save(opened) {
-    if opened.ledger.is_syncing { replace_image_with_copy(folder, opened.ledger) returned _ }
-  }
-
-  // The tally is never ahead of what the journal has on the disk.
-  claim before tally.open(_, _) { wal.BlockingLog.is_ok returned true }
-
   claim if succeeds { result.ledger.unsaved.is_empty() }
 
   var state: Ledger? = none
