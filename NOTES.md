@@ -48,8 +48,8 @@ None.
   and needs disk space for that.
 - `init` refuses a folder that already has a map, or anything named image, image.new, readings or
   tally, apart from a tally of 0. A lone map.0 or map.1 counts as a map, unless it's empty.
-- If they find no record, `capture`, `plan` and `report` advise `init` only if it wouldn't refuse the
-  folder for that. Otherwise they call the folder an unfinished copy, and change nothing.
+- If such a folder has no record to read, `capture`, `plan` and `report` call it an unfinished copy,
+  and change nothing. They advise `init` only for a folder that has none of those things.
 - `capture`, `plan` and `report` refuse a map that has fewer records than its tally, or whose tally
   is missing or has the wrong size, and change nothing. One that's just illegible counts as 0, until
   `capture` mends it.
