@@ -15,6 +15,13 @@ None.
 9. An attempt that's refused for the reader's first line, or for a limit on file size, isn't
    charged and doesn't move the tape.
 10. Captures that earlier versions made still open and go on.
+11. Choosing never confirms a block, costs an attempt, loses a reading, or changes a block that isn't
+    doubtful.
+12. Once `choose` has succeeded, each block keeps its choice, through crashes and later captures,
+    until another choice or a good reading replaces it.
+13. If `choose` is interrupted, even by a power cut, the next `capture` or `choose` recovers unaided,
+    and leaves each block wholly as it was or wholly as chosen.
+14. readings/ only gets what the reader gave.
 
 ## Other rules
 - Only the reader vouches for a block. Doubtful readings that agree don't confirm it, since a drive
@@ -40,21 +47,33 @@ None.
 - Under a limit on file size, no attempt is charged unless one file could hold the whole image, and
   could hold that much room plus twice the map.
 - No block is charged unless its bytes in the image are all zeros, or match one of its files in
-  readings/. Otherwise `capture` stops there, as it does if it may not write the image. An image is
-  only resized if it's empty.
+  readings/ or its vote. Otherwise `capture` stops there, as it does if it may not write the image.
+  An image is only resized if it's empty.
 - A reader that times out or outlives the tool gets SIGTERM, and SIGKILL 10 s later. The folder
-  stays locked until it's gone. `plan` and `report` need no lock.
+  stays locked until it's gone. `plan`, `report` and `compare` need no lock.
 - If a run ends while it's syncing the image, the next one first makes a fresh copy of the image,
   and needs disk space for that.
-- `init` refuses a folder that already has a map, or anything named image, image.new, readings or
-  tally, apart from a tally of 0. A lone map.0 or map.1 counts as a map, unless it's empty.
-- If such a folder has no record to read, `capture`, `plan` and `report` call it an unfinished copy,
+- `init` refuses a folder that already has a map, or anything named image, image.new, readings, votes
+  or tally, apart from a tally of 0. A lone map.0 or map.1 counts as a map, unless it's empty.
+- If such a folder has no record to read, the other commands call it an unfinished copy,
   and change nothing. They advise `init` only for a folder that has none of those things.
-- `capture`, `plan` and `report` refuse a map that has fewer records than its tally, or whose tally
+- The other commands refuse a map that has fewer records than its tally, or whose tally
   is missing or has the wrong size, and change nothing. One that's just illegible counts as 0, until
-  `capture` mends it.
-- A capture that was set up before there were tallies gets one at its next `capture`. Its loss is
-  only noticed once the journal has been compacted.
+  `capture` or `choose` mends it.
+- A capture that was set up before there were tallies gets one at its next `capture` or `choose`.
+  Its loss is only noticed once the journal has been compacted.
 - If a doubtful reading's name in readings/ is taken by other bytes, `capture` stops until that file
   is moved aside. The reading waits in the journal.
-- The map takes up to two bytes of memory for each block, and `plan` twice that.
+- The map takes up to two bytes of memory for each block, and `plan` twice that. A choice adds a
+  small entry, whatever the block's size. `compare` and `choose` hold all of one block's readings.
+- A chosen block stays doubtful, and is reported, planned and retried like any other. A later
+  doubtful reading is kept but isn't written to the image, even if the user has blanked the block.
+- A block's vote is the bytes that `choose` last counted for it, for as long as that's its choice.
+  Neither a later reading nor a deleted one changes those bytes, or the attempts that its line names.
+- If a reading that was chosen by number is deleted, its block `holds something else`. The image may
+  then have the only copy, so `capture` and `choose` stop there, as for a deleted latest reading.
+- A number in `--blocks` or `--use` is just digits. However large it is, it isn't malformed.
+- When `compare` or `choose` refuses a block, it prints no line for any.
+- If a crash or a failing disk stops `choose`, the choices that had reached the journal are finished
+  by the next `capture` or `choose`. Until then, or beside a run that's saving, `compare` may say
+  `holds something else`. It warns on standard error if the journal has anything waiting.
