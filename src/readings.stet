@@ -1,0 +1,66 @@
+// Compares the doubtful readings that were kept for one block.
+
+pub data Kept { attempt: u8, bytes: List<u8> }
+
+// The readings of one block, earliest first.
+pub data Readings { kept: List<Kept> }
+  where 1 <= kept.size <= 255 and kept.all(reading => reading.bytes.size == kept[0].bytes.size)
+
+// Where a block's bytes in the image come from.
+pub type Source = latest(attempt: u8)
+
+pub Source is Shown {
+  fn text(self) -> Text {
+    match self {
+      :latest(attempt) => "{attempt} (latest)"
+    }
+  }
+}
+
+const ranges_shown = 5
+
+fn Readings.block_size(self) -> Size { @kept[0].bytes.size }
+
+pub fn Readings.latest(self) -> read Kept { @kept[@kept.size - 1] }
+
+// The block's line in the output. `held` is none if the image doesn't have what it should.
+pub fn Readings.line(self, block: Int, held: Source?) -> Text {
+  holds = held.map(source => "{source}") else "something else"
+  "{block}: readings {@groups()}; {@differences()}; holds {holds}"
+}
+
+fn Readings.groups(self) -> Text {
+  var groups = List<Text>()
+  for index, reading in @kept {
+    if @kept[..index].any(earlier => earlier.bytes == reading.bytes) { continue }
+
+    var group = "{reading.attempt}"
+    for later in @kept[index + 1..] {
+      if later.bytes == reading.bytes { group += "={later.attempt}" }
+    }
+
+    groups.push(group)
+  }
+
+  groups.join(" ")
+}
+
+fn Readings.differences(self) -> Text {
+  var ranges = List<Text>(), at = 0
+  while at < @block_size() and ranges.size <= ranges_shown {
+    first = at
+    while at < @block_size() and not @agree_at(at) { at += 1 }
+    if at > first {
+      ranges.push(if at == first + 1 { "{first}" } else { "{first}-{at - 1}" })
+    }
+
+    at += 1
+  }
+
+  if ranges.size > ranges_shown { ranges[ranges_shown] = "..." }
+  if ranges.is_empty() { "no differences" } else { "differ at {ranges.join(",")}" }
+}
+
+fn Readings.agree_at(self, at: Int) -> Bool {
+  @kept.all(reading => reading.bytes[at] == @kept[0].bytes[at])
+}
