@@ -14,6 +14,7 @@ import unix
 import server/wal
 import ./block_map { Block, Run }
 import ./ledger { Ledger, Record, replay }
+import ./readings { Kept, Readings }
 import ./tally { Tally }
 import ./tape { BlockSize, Reading, Span, Tape }
 
@@ -48,6 +49,17 @@ pub data Unaccounted { block: Int }
 pub Unaccounted is Shown {
   fn text(self) -> LogLine {
     "block {@block} of the image has bytes that neither the map nor readings/ accounts for"
+  }
+}
+
+pub type Unusable = no_readings(block: Int) | wrong_size(block: Int, attempt: Int)
+
+pub Unusable is Shown {
+  fn text(self) -> LogLine {
+    match self {
+      :no_readings(block) => "block {block} has no readings left in readings/"
+      :wrong_size(block, attempt) => "reading {attempt} of block {block} has the wrong size"
+    }
   }
 }
 
@@ -170,6 +182,30 @@ fn has_begun(state: Ledger) -> Bool { state.map.blocks.any(block => block.attemp
 
 fn check_image(folder: Path, shape: Tape) {
   if io.stat(image_path(folder))?.size != shape.size() { fail Refusal.image_changed }
+}
+
+// Reads a block's files in readings/. An attempt has none if it gave no bytes, or it was deleted.
+pub fn kept_readings(folder: Path, state: Ledger, block: Int) -> Readings {
+  var kept = List<Kept>()
+  for attempt in 1..=state.map.blocks[block].attempts {
+    file = reading_path(folder, block, attempt)
+    contents = io.read(file, max_bytes: state.tape.block_size) catch e {
+      if e.reason is :missing { continue }
+      if e.reason is :too_large { fail Unusable.wrong_size(block, attempt) }
+      fail e
+    }
+
+    if contents.size != state.tape.block_size { fail Unusable.wrong_size(block, attempt) }
+    kept.push(Kept { attempt, bytes: contents })
+  }
+
+  if kept.is_empty() { fail Unusable.no_readings(block) }
+  Readings { kept }
+}
+
+pub fn held_bytes(folder: Path, shape: Tape, block: Int) -> List<u8> {
+  image = io.open(image_path(folder))
+  image.read_exact(block * shape.block_size, shape.block_size) else fail Refusal.image_changed
 }
 
 // An open capture.

@@ -4,6 +4,7 @@ import io
 import sockets
 import server/wal
 import ./capture
+import ./doubts { BlockRange }
 import ./reader { Reader }
 import ./report
 import ./session
@@ -48,6 +49,8 @@ type Action =
   | capture(folder: cli.File, reader_args: List<Text>, CaptureOptions)
   | plan(folder: cli.File, PlanOptions)  // show the next pass, without reading the tape
   | report(folder: cli.File)             // list the confirmed, doubtful and missing blocks
+  // show how the readings of each doubtful block differ, and which the image holds
+  | compare(folder: cli.File, CompareOptions)
 
 data InitOptions {
   blocks: BlockCount,        // how many blocks the tape has
@@ -64,6 +67,10 @@ data CaptureOptions {
 
 data PlanOptions {
   stretch: BlockCount = default_stretch,  // the most blocks to ask for in one attempt
+}
+
+data CompareOptions {
+  blocks: BlockRange?,  // only these blocks, such as 8 or 8-12
 }
 
 type PassCount = Int where it >= 0
@@ -106,6 +113,9 @@ fn run(action: Action) -> u8 {
     :plan(folder, options) =>
       Console.print(report.plan(capture.inspect(folder.path()), options.stretch))
     :report(folder) => print_report(folder.path())
+    :compare(folder, options) => for line in doubts.compare(folder.path(), options.blocks) {
+      Console.print(line)
+    }
   }
 
   0
