@@ -23,6 +23,56 @@ fn Readings.block_size(self) -> Size { @kept[0].bytes.size }
 
 pub fn Readings.latest(self) -> read Kept { @kept[@kept.size - 1] }
 
+pub fn Readings.vote(self) -> List<u8> {
+  claim result.size == @block_size()
+  claim every at in 0..result.size { wins(result[at], @kept.map(reading => reading.bytes[at])) }
+
+  // No byte is made up, so those on which all the readings agree are left as they are.
+  claim every at in 0..result.size {
+    any reading in @kept { reading.bytes[at] == result[at] }
+  }
+
+  var voted = List<u8>()
+  for at in 0..@block_size() {
+    voted.push(commonest(@kept.map(reading => reading.bytes[at])))
+  }
+
+  voted
+}
+
+// No value is commoner than the winner, and none that's as common comes before it.
+spec fn wins(winner: u8, values: [u8]) -> Bool {
+  any first in 0..values.size {
+    values[first] == winner
+      and (every other in values { times(other, values) <= times(winner, values) })
+      and (every earlier in values[..first] { times(earlier, values) < times(winner, values) })
+  }
+}
+
+spec fn times(value: u8, values: [u8]) -> Int { values.count(other => other == value) }
+
+fn commonest(values: [u8]) -> u8 {
+  require 1 <= values.size <= 255
+  claim wins(result, values)
+
+  var counts = [u8(0); 256]
+  for at, value in values {
+    invariant every byte: u8 { counts[byte] == times(byte, values[..at]) }
+
+    counts[value] += 1
+  }
+
+  var best = 0
+  for at, value in values {
+    invariant every other in values[..at] { counts[other] <= counts[values[best]] }
+    invariant every earlier in values[..best] { counts[earlier] < counts[values[best]] }
+
+    if counts[value] > counts[values[best]] { best = at }
+  }
+
+  values[best]
+}
+
 // The block's line in the output. `held` is none if the image doesn't have what it should.
 pub fn Readings.line(self, block: Int, held: Source?) -> Text {
   holds = held.map(source => "{source}") else "something else"

@@ -45,3 +45,15 @@ test "the ranges are the runs of offsets where any reading differs" (differs: Li
     else => "differ at {ranges[..5].join(",")},..."
   }
 }
+
+test "a vote counts identical readings separately, and the earliest wins a tie" {
+  expect readings_of("xBCD AyCD ABCz").vote() == "ABCD"
+  expect readings_of("xBCD AyCD ABCz xBCD").vote() == "xBCD"
+  expect readings_of("a b b").vote() == "b"
+  expect readings_of("- zaz aza").vote() == "zaz"
+  expect readings_of("a z m m z").vote() == "z"
+}
+
+test "a vote can count as many readings as the largest allowance gives" {
+  expect readings_of("aa ".repeat(127) + "ab ".repeat(128)).vote() == "ab"
+}
