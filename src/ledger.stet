@@ -2,16 +2,24 @@
 // records in the same way.
 import bytes { Bytes }
 import ./block_map { BlockMap, Run }
-import ./tape { Reading, Span, Tape }
+import ./readings { Source }
+import ./tape { BlockNumber, Reading, Span, Tape }
+
+// What a doubtful block is to hold. The latest reading as its source drops any earlier choice.
+pub data Choice { block: BlockNumber, source: Source, bytes: List<u8> }
+
+pub type Choices = Map<BlockNumber, Source>
 
 pub type Record =
   // A journal begins with one of these, which stands for `record_count` earlier records.
   | counted_snapshot(tape: Tape, runs: List<Run>, record_count: Size)
+  | snapshot_with_choices(tape: Tape, runs: List<Run>, record_count: Size, choices: Choices)
   | snapshot(tape: Tape, runs: List<Run>)  // Or with this, if it's from before there were tallies.
   | charged(Span)                          // The reader is about to start.
   | delivered(List<Reading>)               // The reader has printed these.
+  | chosen(List<Choice>)                   // The user has chosen these.
   | syncing                                // They're written, and the image is about to be synced.
-  | saved                                  // All that was delivered is in the image and readings/.
+  | saved                                  // All that was delivered or chosen is in its files.
 
 pub Record is Bytes { is_saved = true }
 
@@ -23,6 +31,10 @@ pub type Ledger {
   pub readonly map: BlockMap,
   // The readings that only the journal is known to hold. The map doesn't count them yet.
   pub readonly unsaved: List<Reading> = [],
+  // The choices that stand, including any that are unwritten.
+  pub readonly choices: Choices = Map(),
+  // The choices whose bytes only the journal is known to hold.
+  pub readonly unwritten: List<Choice> = [],
   // A sync of the image has begun, and isn't known to have succeeded.
   pub readonly is_syncing: Bool = false,
   // How many records have been applied, including those that a snapshot stands for.
@@ -37,8 +49,19 @@ pub type Ledger {
       and reading.bytes.size == if reading.verdict is :bad { 0 } else { @tape.block_size }
   }
   claim every at in 1..@unsaved.size { @unsaved[at - 1].block < @unsaved[at].block }
+  // A choice can only land on a doubtful block, and not on another choice or a waiting reading.
+  claim every choice in @unwritten {
+    choice.block < @map.blocks.size
+      and @map.blocks[choice.block].state is :doubtful
+      and choice.bytes.size == @tape.block_size
+  }
+  claim every at in 1..@unwritten.size { @unwritten[at - 1].block < @unwritten[at].block }
+  claim @unsaved.is_empty() or @unwritten.is_empty()
   // The map is this tape's, and has the allowance that it was set up with.
   claim @map.blocks.size == @tape.blocks and @map.allowance == @tape.allowance
+
+// Whether nothing is waiting to be saved.
+pub fn Ledger.is_settled(self) -> Bool { @unsaved.is_empty() and @unwritten.is_empty() }
 
 // Applies a journal's next record. Returns false if it makes no sense there.
 pub fn replay(edit ledger: Ledger?, encoded: [u8]) -> Bool {
@@ -46,29 +69,35 @@ pub fn replay(edit ledger: Ledger?, encoded: [u8]) -> Bool {
   if edit ledger is some(begun) { return begun.apply(record) }
 
   ledger = match record {
-    :counted_snapshot(shape, runs, count) => restore(shape, runs, count)
-    :snapshot(shape, runs) => restore(shape, runs, none)
+    :counted_snapshot(shape, runs, count) => restore(shape, runs, count, Map())
+    :snapshot_with_choices(shape, runs, count, choices) => restore(shape, runs, count, choices)
+    :snapshot(shape, runs) => restore(shape, runs, none, Map())
     else => none
   }
 
   ledger is not none
 }
 
-fn restore(shape: Tape, runs: [Run], count: Size?) -> Ledger? {
+fn restore(shape: Tape, runs: [Run], count: Size?, take choices: Choices) -> Ledger? {
   map = try BlockMap.from_runs(shape.allowance, runs)
   if map.blocks.size != shape.blocks { return none }
-  Ledger { tape: shape, map, record_count: count else 0, has_tally: count is not none }
+  Ledger { tape: shape, map, choices, record_count: count else 0, has_tally: count is not none }
 }
 
 pub fn Ledger.snapshot(self) -> Record {
-  require @unsaved.is_empty()
+  require @is_settled()
   proved require not @is_syncing
 
   // Compacting the journal forgets nothing, and refunds no charge.
-  claim result is :counted_snapshot(shape, runs, count)
-    and restore(shape, runs, count) == Ledger { ..self, has_tally: true }
+  claim Ledger { ..self, has_tally: true } == match result {
+    :counted_snapshot(shape, runs, count) => restore(shape, runs, count, Map())
+    :snapshot_with_choices(shape, runs, count, choices) => restore(shape, runs, count, choices)
+    else => none
+  }
 
-  :counted_snapshot(@tape, @map.runs(), @record_count)
+  // Earlier versions can read this one, and may share the folder until something is chosen.
+  if @choices.is_empty() { return :counted_snapshot(@tape, @map.runs(), @record_count) }
+  :snapshot_with_choices(@tape, @map.runs(), @record_count, @choices)
 }
 
 // Returns false if the record can't follow the earlier ones.
@@ -87,10 +116,10 @@ pub fn Ledger.apply(edit self, record: Record) -> Bool {
     }
   }
 
-  // A charge is refused just if a block is saved or out of allowance, or readings are waiting.
+  // A charge is refused just if a block is saved or out of allowance, or a save is waiting.
   claim if record is :charged(span) {
     is_wanted = every at in span.first..span.first + span.count { (old @map).is_wanted(at) }
-    result == (is_wanted and (old @unsaved).is_empty())
+    result == (is_wanted and (old self).is_settled())
   }
 
   // Only a charge costs attempts, and it costs each of its blocks one.
@@ -113,6 +142,25 @@ pub fn Ledger.apply(edit self, record: Record) -> Bool {
     }
   }
 
+  // So are the choices.
+  claim if result {
+    match record {
+      :chosen(choices) => @unwritten == old @unwritten + choices
+      :saved => @unwritten.is_empty()
+      else => @unwritten == old @unwritten
+    }
+  }
+
+  // Choosing changes nothing that the report or the planner looks at.
+  claim if record is :chosen(_) { @map == old @map }
+
+  // A block keeps its choice until it's chosen again, or a good reading of it is saved.
+  claim every block: BlockNumber {
+    @choices.get(block) == (old @choices).get(block)
+      or (record is :chosen(choices) and any choice in choices { choice.block == block })
+      or (record is :saved and has_good_reading(old @unsaved, block))
+  }
+
   // A confirmed block stays confirmed, and no charge is refunded.
   claim @map.blocks.size == (old @map).blocks.size
   claim every at in 0..@map.blocks.size {
@@ -122,11 +170,18 @@ pub fn Ledger.apply(edit self, record: Record) -> Bool {
 
   @record_count += 1
   match record {
-    :counted_snapshot(_, _, _) | :snapshot(_, _) => false
-    :charged(span) => @unsaved.is_empty() and @map.charge(span)
+    :counted_snapshot(_, _, _) | :snapshot_with_choices(_, _, _, _) | :snapshot(_, _) => false
+    :charged(span) => @is_settled() and @map.charge(span)
     :delivered(readings) => {
       for reading in readings {
         if not @accept(reading) { return false }
+      }
+
+      true
+    }
+    :chosen(choices) => {
+      for choice in choices {
+        if not @accept_choice(choice) { return false }
       }
 
       true
@@ -138,7 +193,12 @@ pub fn Ledger.apply(edit self, record: Record) -> Bool {
     :saved => {
       @is_syncing = false
       saved = replace(edit @unsaved, [])
-      for reading in saved { @map.note(reading.block, reading.verdict) }
+      @unwritten = []
+      for reading in saved {
+        @map.note(reading.block, reading.verdict)
+        if reading.verdict is :good { @choices.swap_remove(reading.block) }
+      }
+
       true
     }
   }
@@ -151,11 +211,26 @@ spec fn has_good_reading(readings: [Reading], block: Int) -> Bool {
 fn Ledger.accept(edit self, reading: Reading) -> Bool {
   block = @map.blocks.get(reading.block) else return false
   if block.attempts == 0 or block.state is :confirmed { return false }
+  if not @unwritten.is_empty() { return false }
   if @unsaved.last() is some(previous) and previous.block >= reading.block { return false }
 
   size = if reading.verdict is :bad { 0 } else { @tape.block_size }
   if reading.bytes.size != size { return false }
 
   @unsaved.push(reading)
+  true
+}
+
+fn Ledger.accept_choice(edit self, choice: Choice) -> Bool {
+  if @map.blocks.get(choice.block)?.state != :doubtful { return false }
+  if not @unsaved.is_empty() or choice.bytes.size != @tape.block_size { return false }
+  if @unwritten.last() is some(previous) and previous.block >= choice.block { return false }
+
+  match choice.source {
+    :latest(_) => @choices.swap_remove(choice.block)
+    :numbered(_) | :vote(_) => @choices[choice.block] = choice.source
+  }
+
+  @unwritten.push(choice)
   true
 }

@@ -45,3 +45,37 @@ test "a journal that breaks a rule is refused" {
   expect replayed([blank(), charged(1), delivered(1, :good), :saved, delivered(1, :doubtful)])
     is none
 }
+
+fn chosen(block: tape.BlockNumber, source: Source = :numbered(1), text: Str = "ab") -> Record {
+  :chosen([Choice { block, source, bytes: text.bytes }])
+}
+
+// Block 0 is confirmed, 1 is doubtful and 2 is missing, and then come these records.
+fn after_doubt(records: [Record]) -> Ledger? {
+  var all: List<Record> = [blank(), charged(0), charged(1), charged(2)]
+  all.extend([delivered(0, :good), delivered(1, :doubtful), :saved])
+  all.extend(records)
+  replayed(all)
+}
+
+test "a choice stands until the latest reading is chosen, or a good one is saved" {
+  retried = after_doubt([chosen(1), :saved, charged(1), delivered(1, :doubtful), :saved])
+  expect retried?.choices.values() == [Source.numbered(1)]
+  expect after_doubt([chosen(1), :saved, chosen(1, :latest(1))])?.choices.size == 0
+  expect after_doubt([chosen(1), :saved, charged(1), delivered(1, :good), :saved])?.choices.size
+    == 0
+}
+
+test "a snapshot keeps the choices" {
+  ledger = after_doubt([chosen(1, :vote([1])), :saved]) else panic("the records are in order")
+  expect ledger.choices.has(1) and replayed([ledger.snapshot()]) == ledger
+}
+
+test "a journal whose choice breaks a rule is refused" {
+  expect after_doubt([chosen(each(0, 2, 3))]) is none
+  expect after_doubt([chosen(1, text: "abc")]) is none
+  expect after_doubt([chosen(1), chosen(1)]) is none
+  expect after_doubt([chosen(1), charged(1)]) is none
+  expect after_doubt([chosen(1), delivered(1, :good)]) is none
+  expect after_doubt([charged(1), delivered(1, :good), chosen(1)]) is none
+}

@@ -7,13 +7,13 @@ pub data Readings { kept: List<Kept> }
   where 1 <= kept.size <= 255 and kept.all(reading => reading.bytes.size == kept[0].bytes.size)
 
 // Where a block's bytes in the image come from.
-pub type Source = latest(attempt: u8)
+pub type Source = latest(attempt: u8) | numbered(attempt: u8) | vote(attempts: List<u8>)
 
-pub Source is Shown {
-  fn text(self) -> Text {
-    match self {
-      :latest(attempt) => "{attempt} (latest)"
-    }
+fn Source.label(self) -> Text {
+  match self {
+    :latest(attempt) => "{attempt} (latest)"
+    :numbered(attempt) => "{attempt} (chosen)"
+    :vote(attempts) => attempts.map(attempt => "{attempt}").join("+") + " (vote)"
   }
 }
 
@@ -75,7 +75,7 @@ fn commonest(values: [u8]) -> u8 {
 
 // The block's line in the output. `held` is none if the image doesn't have what it should.
 pub fn Readings.line(self, block: Int, held: Source?) -> Text {
-  holds = held.map(source => "{source}") else "something else"
+  holds = held.map(source => source.label()) else "something else"
   "{block}: readings {@groups()}; {@differences()}; holds {holds}"
 }
 
