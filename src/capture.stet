@@ -4,19 +4,21 @@
 //     tally          how many records the journal has taken
 //     image          the sparse output file
 //     readings/B.N   the doubtful reading that block B gave at its Nth attempt
+//     votes/B        the bytes of block B's last vote
 //
 // A reading goes to the journal first. So if a crash interrupts its saving, the next run finishes
-// that from the journal, and the tape isn't read again.
+// that from the journal, and the tape isn't read again. A choice takes the same route.
 import bytes
 import file_details
 import io
 import unix
 import server/wal
 import ./block_map { Block, Run }
-import ./ledger { Ledger, Record, replay }
+import ./ledger { Choice, Ledger, Record, replay }
 import ./readings { Kept, Readings }
 import ./tally { Tally }
 import ./tape { BlockSize, Reading, Span, Tape }
+import ./votes
 
 const journal_name = "map"
 
@@ -113,7 +115,12 @@ pub fn create(folder: Path, shape: Tape) {
 
 // Whether the folder rules out `init`, even if no record can be read from it.
 fn is_taken(folder: Path) -> Bool {
-  needed: List<Path> = [image_path(folder), copy_path(folder), "{folder}/readings"]
+  needed: List<Path> = [
+    image_path(folder),
+    copy_path(folder),
+    "{folder}/readings",
+    votes.folder_in(folder),
+  ]
   needed.any(path => io.exists(path)) or tally.is_taken(folder) or has_half_a_map(folder)
 }
 
@@ -208,6 +215,16 @@ pub fn held_bytes(folder: Path, shape: Tape, block: Int) -> List<u8> {
   image.read_exact(block * shape.block_size, shape.block_size) else fail Refusal.image_changed
 }
 
+// Returns the bytes of the block's vote, if that's its choice.
+pub fn vote_of(folder: Path, state: Ledger, block: Int) -> List<u8>? {
+  if state.choices.get(block) is not some(:vote(_)) { return none }
+
+  // Until it's saved, votes/ may still have an earlier one.
+  at = state.unwritten.partition_point(choice => choice.block < block)
+  if state.unwritten.get(at) is some(choice) and choice.block == block { return choice.bytes }
+  contents_of(votes.path(folder, block))
+}
+
 // An open capture.
 pub unique type Capture {
   folder: Path,
@@ -233,7 +250,7 @@ pub fn open(folder: Path) -> Capture {
   // The tally is never ahead of what the journal has on the disk.
   claim before tally.open(_, _) { wal.BlockingLog.is_ok returned true }
 
-  claim if succeeds { result.ledger.unsaved.is_empty() }
+  claim if succeeds { result.ledger.is_settled() }
 
   held = lock(folder)
 
@@ -247,7 +264,7 @@ pub fn open(folder: Path) -> Capture {
 }
 
 fn recover(folder: Path, take held: io.Lock) -> Capture {
-  claim if succeeds { result.ledger.unsaved.is_empty() }
+  claim if succeeds { result.ledger.is_settled() }
 
   var state: Ledger? = none
   var journal = wal.open_blocking(folder, journal_name, record => replay(edit state, record))
@@ -432,8 +449,9 @@ pub fn Capture.charge(edit self, span: Span) {
 }
 
 // If the map is older than the image, or readings/ has lost a file, the image may have the only
-// copy of a reading. So a block is only read if it's blank, or its bytes are in readings/ too.
-fn check_replaceable(folder: Path, state: Ledger, span: Span) {
+// copy of a reading. So a block is only read or chosen if it holds zeros, a kept reading or its
+// vote.
+pub fn check_replaceable(folder: Path, state: Ledger, span: Span) {
   claim never uses files except [files.read, io.open_to_write]
   claim before io.open_to_write(_, creates, _) { not creates }
 
@@ -445,6 +463,7 @@ fn check_replaceable(folder: Path, state: Ledger, span: Span) {
   for block in span.first..span.end() {
     held = image.read_exact(block * size, size) else fail Refusal.image_changed
     if held.all(byte => byte == 0) { continue }
+    if vote_of(folder, state, block) == held { continue }
     if not is_kept(folder, block, state.map.blocks[block].attempts, held) {
       fail Unaccounted { block }
     }
@@ -509,7 +528,27 @@ pub fn Capture.deliver(edit self, take readings: List<Reading>) {
   if @ledger.unsaved.size * @ledger.tape.block_size >= batch_bytes { @save() }
 }
 
-// Moves the delivered readings to the image and readings/, and only then counts them in the map.
+// Once the record is made, a crash can only delay these choices. They're saved when this returns.
+pub fn Capture.choose(edit self, take choices: List<Choice>) {
+  proved require @ledger.is_settled()
+
+  claim before Capture.save(_) { Capture.record(_, Record.chosen(choices)) returned _ }
+  claim if succeeds {
+    @ledger.is_settled() and (choices.is_empty() or Capture.save returned _)
+  }
+
+  // No block is confirmed or charged.
+  claim @ledger.map == (old @ledger).map
+
+  if choices.is_empty() { return }
+  voted =
+    choices.filter_map(choice => if choice.source is :vote(_) { Int(choice.block) } else { none })
+  votes.prepare(@folder, voted)
+  @record(:chosen(choices))
+  @save()
+}
+
+// Moves the waiting readings or choices to their files. Only then do the readings count in the map.
 pub fn Capture.save(edit self) {
   // The record that confirms blocks is only made once they've been written to the image, and then
   // that very file has been synced.
@@ -531,7 +570,7 @@ pub fn Capture.save(edit self) {
 
   // Every good reading that was waiting has confirmed its block.
   claim if succeeds {
-    @ledger.unsaved.is_empty() and every reading in (old @ledger).unsaved {
+    @ledger.is_settled() and every reading in (old @ledger).unsaved {
       if reading.verdict is :good { @ledger.map.is_confirmed(reading.block) }
     }
   }
@@ -541,7 +580,7 @@ pub fn Capture.save(edit self) {
   claim if old @failure is not none { fails and write_unsaved never called }
 
   if @failure is some(earlier) { fail earlier }
-  if @ledger.unsaved.is_empty() { return }
+  if @ledger.is_settled() { return }
   image = write_unsaved(@folder, @ledger)
   @record(:syncing)
   image.sync() catch e {
@@ -557,25 +596,51 @@ pub fn Capture.save(edit self) {
 fn write_unsaved(folder: Path, state: Ledger) -> io.File {
   claim if succeeds { result.name == image_path(folder).display() }
 
-  // Each write is one whole reading, at its own block of the image, which isn't confirmed.
+  // Each write is one whole reading, at its own block of the image, which isn't confirmed. Only a
+  // good one replaces a choice. Or else it's one whole choice, at its own block, which is doubtful.
   claim before io.File.write_at(file, offset, written) {
     file.name == image_path(folder).display()
       and written.size == state.tape.block_size
-      and any reading in state.unsaved {
+      and ((any reading in state.unsaved {
         offset == reading.block * state.tape.block_size
           and written == reading.bytes
           and not state.map.is_confirmed(reading.block)
-      }
+          and (reading.verdict is :good or not state.choices.has(reading.block))
+      })
+        or any choice in state.unwritten {
+          offset == choice.block * state.tape.block_size
+            and written == choice.bytes
+            and state.map.blocks[choice.block].state is :doubtful
+        })
   }
 
-  claim never uses files except [files.read, io.open_to_write, io.File.write_at, keep_reading]
+  claim never uses files except [
+    files.read,
+    io.open_to_write,
+    io.File.write_at,
+    keep_reading,
+    votes.save,
+  ]
 
-  // No reading is left out, and each doubtful one is also kept by itself.
+  // No reading is left out, except behind a choice, and each doubtful one is kept by itself.
   claim if succeeds {
     every reading in state.unsaved {
       offset = reading.block * state.tape.block_size
-      (reading.verdict is :bad or io.File.write_at(_, offset, reading.bytes) returned _)
+      is_behind_choice = reading.verdict is :doubtful and state.choices.has(reading.block)
+      (reading.verdict is :bad
+          or is_behind_choice
+          or io.File.write_at(_, offset, reading.bytes) returned _)
         and (reading.verdict is not :doubtful or keep_reading(_, reading, _) returned _)
+    }
+  }
+
+  // Nor is any choice, and each vote is kept by itself.
+  claim if succeeds {
+    every choice in state.unwritten {
+      offset = choice.block * state.tape.block_size
+      io.File.write_at(_, offset, choice.bytes) returned _
+        and (choice.source is not :vote(_)
+          or votes.save(folder, choice.block, choice.bytes) returned _)
     }
   }
 
@@ -586,9 +651,15 @@ fn write_unsaved(folder: Path, state: Ledger) -> io.File {
     if reading.verdict is :bad { continue }
     if reading.verdict is :doubtful {
       keep_reading(folder, reading, state.map.blocks[reading.block].attempts)
+      if state.choices.has(reading.block) { continue }
     }
 
     image.write_at(reading.block * state.tape.block_size, reading.bytes)
+  }
+
+  for choice in state.unwritten {
+    if choice.source is :vote(_) { votes.save(folder, choice.block, choice.bytes) }
+    image.write_at(choice.block * state.tape.block_size, choice.bytes)
   }
 
   image

@@ -2,6 +2,7 @@ import codec
 import file_details
 import system { FakeDisk, FakeLog }
 import unix { FakeProcess }
+import ./readings { Source }
 import ./tape { Verdict }
 
 with Fs, Disk, FileInfo, FileControl = FakeDisk.new(), Log = FakeLog.new()
@@ -500,4 +501,84 @@ test "whatever a copy has lost, init is advised just where it would succeed" {
   }
 
   expect advice == "{Refusal.not_set_up}"
+}
+
+fn Capture.choose_middle(edit self, source: Source, text: Str) {
+  @choose([Choice { block: 1, source, bytes: text.bytes }])
+}
+
+test "a choice outlasts a doubtful reading and a compaction, but not a good reading" {
+  var target = opened()
+  target.read_middle(:doubtful, "ab")
+  target.read_middle(:doubtful, "cd")
+  if each(true, false) { target.journal.set_checkpoint_size(1) }
+  (source, held) = each((Source.numbered(1), "ab"), (Source.vote([1, 2]), "ad"))
+  target.choose_middle(source, held)
+  target.read_middle(:doubtful, "ef")
+  _ = take target
+
+  var reopened = open("t")
+  expect Fs.files["t/image"] == "\0\0{held}\0\0".bytes and Fs.files["t/readings/1.3"] == "ef"
+  expect reopened.ledger.choices.get(1) == source
+
+  reopened.read_middle(:good, "gh")
+  expect Fs.files["t/image"] == "\0\0gh\0\0" and inspect("t").choices.is_empty()
+}
+
+test "a vote accounts for its own bytes alone, and only while it's the choice" {
+  var target = opened()
+  target.read_middle(:doubtful, "ab")
+  target.choose_middle(:vote([1]), "vv")
+  held = each("zz", "vv")
+  if held == "vv" {
+    target.choose_middle(each(Source.numbered(1), Source.latest(1)), "ab")
+  }
+
+  io.open_to_write("t/image").write_at(2, held)
+  expect target.charge(Span { first: 1, count: 1 }) fails Unaccounted { block: 1 }
+}
+
+test "a vote that votes/ couldn't take isn't recorded, and so doesn't hold up a capture" {
+  var target = opened()
+  target.read_middle(:doubtful, "ab")
+  target.choose_middle(:vote([1]), "ab")
+  file_details.chmod(each("t/votes", "t/votes/1"), 0o555)
+  earlier = inspect("t")
+  expect target.choose_middle(:vote([1]), "cd") fails io.Error { reason: :denied, .. }
+  expect inspect("t") == earlier
+  target.read_middle(:good, "ef")
+}
+
+test "a power cut or a failure at any step of a choice leaves all of it or none" {
+  size = 5000  // A write of this size can be torn.
+  var target = opened(size)
+  target.charge(Span { first: 0, count: 1 })
+  target.deliver([Reading { block: 0, verdict: :good, bytes: "g".repeat(size).bytes }])
+  target.save()
+  target.read_middle(:doubtful, "a".repeat(size))
+  target.read_middle(:doubtful, "b".repeat(size))
+  target.choose_middle(:vote([1]), "v".repeat(size))
+  target.journal.set_checkpoint_size(1)
+
+  (source, letter) =
+    each((Source.vote([1, 2]), "w"), (Source.numbered(1), "a"), (Source.latest(2), "b"))
+  map = copy target.ledger.map
+  var has_succeeded = false
+  with_each_fault(() => {
+    target.choose_middle(source, letter.repeat(size))
+    has_succeeded = true
+  })
+
+  _ = take target
+  _ = open("t")
+  Disk.restart(0)
+
+  var reopened = open("t")
+  is_chosen = reopened.ledger.choices.get(1) != Source.vote([1])
+  expect (is_chosen or not has_succeeded) and reopened.ledger.map == map
+
+  middle = (if is_chosen { letter } else { "v" }).repeat(size)
+  is_intact = Fs.files["t/image"] == concat(["g".repeat(size), middle, "\0".repeat(size)])
+  expect is_intact
+  reopened.charge(Span { first: 1, count: 1 })
 }

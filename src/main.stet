@@ -10,6 +10,7 @@ import ./report
 import ./session
 import ./tally
 import ./tape { Allowance, BlockCount, BlockSize, Tape }
+import ./votes
 
 // The reader is started once for each attempt, and only after its span has been charged.
 claim before Reader.read(_, _, span) inside Reader.attempt {
@@ -22,6 +23,7 @@ claim never uses programs except [Reader.read, exec.check_exists]
 claim never uses capture.Capture.record except [
   capture.Capture.charge,
   capture.Capture.deliver,
+  capture.Capture.choose,
   capture.Capture.save,
 ]
 
@@ -40,6 +42,7 @@ claim never uses files except [
   wal.open_blocking,
   wal.BlockingLog.checkpoint_if_due,
   tally.open,
+  votes.prepare,
 ]
 
 // Captures a fragile tape. Each read is charged in advance, and a saved block is never read again.

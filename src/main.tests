@@ -39,7 +39,7 @@ test "init never replaces a capture or an image" with scenarios {
 
 test "init refuses a folder where a capture would replace someone's own file" with scenarios {
   with_tool(() => {
-    name = each("tally", "image", "image.new", "readings", "readings/0.1")
+    name = each("tally", "image", "image.new", "readings", "readings/0.1", "votes/0")
     notes = "shelf 4: 31 reels\n".repeat(each(1..=3))
     write_file("t/{name}", notes)
     expect run_command(init) == refusal(:taken)
