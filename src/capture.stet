@@ -22,8 +22,8 @@ import ./votes
 
 const journal_name = "map"
 
-// A long attempt's readings are saved whenever this many bytes of them are waiting.
-const batch_bytes = 4 << 20
+// Readings or choices are saved whenever this many bytes of them are waiting.
+pub const batch_bytes = 4 << 20
 
 pub table Refusal | message: LogLine {
   not_set_up      | "there's no capture in that folder, so run init first"

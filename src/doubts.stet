@@ -1,7 +1,8 @@
 // The commands that use the kept readings of doubtful blocks.
-import ./capture
-import ./ledger { Ledger }
+import ./capture { Capture }
+import ./ledger { Choice, Ledger }
 import ./readings { Readings, Source }
+import ./tape { Span }
 
 // The blocks that the user named, which may not all be on the tape.
 pub data BlockRange { first: Size, last: Size }
@@ -21,12 +22,38 @@ pub BlockRange is FromText {
   }
 }
 
-pub type Refusal = off_tape(last_block: Int)
+// What the user wants each block to hold.
+pub type Wish = numbered(attempt: Size) | vote | latest
+
+pub Wish is Shown {
+  fn text(self) -> Text {
+    match self {
+      :numbered(attempt) => "{attempt}"
+      :vote => "vote"
+      :latest => "latest"
+    }
+  }
+}
+
+pub Wish is FromText {
+  misfit = "must be an attempt's number from 1, vote or latest"
+
+  fn read(text: Str) -> Wish? {
+    if text == "vote" { return :vote }
+    if text == "latest" { return :latest }
+    attempt = try text.bytes.parse_size_clamped()
+    if attempt >= 1 { :numbered(attempt) } else { none }
+  }
+}
+
+pub type Refusal = off_tape(last_block: Int) | nothing_to_set | lacks_reading(block: Int)
 
 pub Refusal is Shown {
   fn text(self) -> LogLine {
     match self {
       :off_tape(last_block) => "--blocks runs off the tape, which ends at {last_block}"
+      :nothing_to_set => "there's no doubtful block to set (one chosen by number needs --blocks)"
+      :lacks_reading(block) => "block {block} has no reading from that attempt"
     }
   }
 }
@@ -37,7 +64,7 @@ pub fn compare(folder: Path, range: BlockRange?) -> List<Text> {
   claim never uses programs
 
   state = capture.inspect(folder)
-  if not state.unsaved.is_empty() {
+  if not state.is_settled() {
     Log.line("the journal has changes that have yet to be saved, so the image may be behind")
   }
 
@@ -45,6 +72,68 @@ pub fn compare(folder: Path, range: BlockRange?) -> List<Text> {
     found = capture.kept_readings(folder, state, block)
     found.line(block, source_held(folder, state, block, found))
   })
+}
+
+// Sets the blocks, and returns their new lines.
+pub fn choose(folder: Path, range: BlockRange?, wish: Wish) -> List<Text> {
+  claim never uses programs
+  claim Capture.charge never called and Capture.deliver never called
+
+  var target = capture.open(folder)
+  blocks = blocks_to_set(target.ledger, range)
+  if blocks.is_empty() { fail Refusal.nothing_to_set }
+
+  // A refusal has to come before any block is set, and the bytes of them all may not fit in memory.
+  // So the readings are read once to check them, and again to use them.
+  for block in blocks { check_settable(folder, target.ledger, block, wish) }
+
+  var lines = List<Text>()
+  for batch in blocks.chunks(capture.batch_bytes.ceil_div(target.ledger.tape.block_size)) {
+    var choices = List<Choice>()
+    for block in batch {
+      found = capture.kept_readings(folder, target.ledger, block)
+      choice = choice_for(block, found, wish)
+      lines.push(found.line(block, choice.source))
+      choices.push(choice)
+    }
+
+    target.choose(choices)
+  }
+
+  lines
+}
+
+// Someone judged each block that was chosen by number, so it's only set again if it's named.
+fn blocks_to_set(state: Ledger, range: BlockRange?) -> List<Int> {
+  doubtful_blocks(state, range).filter(block => {
+    range is not none or state.choices.get(block) is not some(:numbered(_))
+  })
+}
+
+fn check_settable(folder: Path, state: Ledger, block: Int, wish: Wish) {
+  found = capture.kept_readings(folder, state, block)
+  if wish is :numbered(_) { _ = choice_for(block, found, wish) }
+  capture.check_replaceable(folder, state, Span { first: block, count: 1 })
+}
+
+fn choice_for(block: Int, found: Readings, wish: Wish) -> Choice {
+  match wish {
+    :numbered(attempt) => {
+      reading = found.kept.first_where(kept => kept.attempt == attempt)
+        else fail Refusal.lacks_reading(block)
+      Choice { block, source: :numbered(reading.attempt), bytes: reading.bytes }
+    }
+    :vote => Choice {
+      block,
+      source: :vote(found.kept.map(kept => kept.attempt)),
+      bytes: found.vote(),
+    }
+    :latest => Choice {
+      block,
+      source: :latest(found.latest().attempt),
+      bytes: found.latest().bytes,
+    }
+  }
 }
 
 fn doubtful_blocks(state: Ledger, range: BlockRange?) -> List<Int> {
@@ -63,5 +152,12 @@ fn doubtful_blocks(state: Ledger, range: BlockRange?) -> List<Int> {
 // Returns none if the image doesn't have the bytes that it should.
 fn source_held(folder: Path, state: Ledger, block: Int, found: Readings) -> Source? {
   held = capture.held_bytes(folder, state.tape, block)
-  if held == found.latest().bytes { Source.latest(found.latest().attempt) } else { none }
+  source = state.choices.get(block) else Source.latest(found.latest().attempt)
+  is_held = match source {
+    :latest(attempt) | :numbered(attempt) =>
+      found.kept.any(kept => kept.attempt == attempt and kept.bytes == held)
+    :vote(_) => capture.vote_of(folder, state, block) == held
+  }
+
+  if is_held { source } else { none }
 }

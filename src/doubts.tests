@@ -76,7 +76,7 @@ test "compare prints nothing for a capture that hasn't begun" with scenarios {
 
 test "a malformed or backward range exits with 2, and one off the tape with 1" with scenarios {
   with_reel(() => {
-    command = "compare t"
+    command = each("compare t", "choose t --use vote")
     for range in ["", "a", "-", "-1", "1-", "+1", "1-+2", "1-2-3", "1,2", "1.0", "2-1", "9-8"] {
       expect run_command("{command} --blocks={range}").exit_code == 2
     }
@@ -103,7 +103,15 @@ test "a block that has no readings left, or one of the wrong size, is refused" w
       none => for name in ["2.2", "2.3"] { remove_file("t/readings/{name}") }
     }
 
-    expect_refused("compare t", "block 2")
+    for command in [
+      "compare t",
+      "choose t --use 3",
+      "choose t --use vote",
+      "choose t --use latest",
+    ] {
+      expect_refused(command, "block 2")
+    }
+
     expect printed("compare t --blocks 0-1") == line_1("3 (latest)")
   })
 }
@@ -115,6 +123,110 @@ test "the folders that report refuses are refused in the same words" with scenar
       refusal = run_command("report {folder}")
       expect refusal.exit_code == 1
       expect_refused("compare {folder}", refusal.stderr)
+      expect_refused("choose {folder} --use vote", refusal.stderr)
     }
+  })
+}
+
+// What the image holds for blocks 1 and 2. The others never change.
+fn held() -> Text {
+  image = read_file("t/image") else panic("there's no image")
+  expect image[..4] == "AAAA" and image[12..] == "\0\0\0\0"
+  image[4..12]
+}
+
+test "a vote stands while its block is retried, until another choice or a good reading"
+    with scenarios {
+  with_reel(() => {
+    expect_refused("choose t --blocks 0-3 --use 1", "block 2")
+    expect printed("choose t --use vote") == line_1("1+2+3 (vote)") + line_2("2+3 (vote)")
+    expect capture_pass("x ?xBCD EFGH x").stdout
+      == "2 confirmed, 1 doubtful, 1 missing (2 out of allowance)\n"
+    expect held() == "ABCDEFGH"
+
+    line = "1: readings 1=4 2 3; differ at 0-1,3; holds"
+    expect printed("compare t --blocks 1-3") == "{line} 1+2+3 (vote)\n"
+    expect printed("choose t --blocks 1 --use 2") == "{line} 2 (chosen)\n" and held() == "AyCDEFGH"
+    expect printed("choose t --blocks 0-3 --use vote") == "{line} 1+2+3+4 (vote)\n"
+    expect held() == "xBCDEFGH"
+  })
+}
+
+test "latest drops a choice, so that the next doubtful reading is held" with scenarios {
+  with_reel(() => {
+    _ = printed("choose t --use {each("2", "vote")}")
+    expect printed("choose t --blocks 1 --use latest") == line_1("3 (latest)")
+    expect held() == "ABCzEEEE"
+    _ = capture_pass("x ?1111 ?2222 x")
+    expect held() == "1111EEEE"
+  })
+}
+
+test "without --blocks, those that were chosen by number are passed over" with scenarios {
+  with_reel(() => {
+    _ = printed("choose t --blocks 1 --use 1")
+    write_file("t/readings/1.2", "the wrong size")
+    expect printed("choose t --use vote") == line_2("2+3 (vote)")
+    expect printed("choose t --use latest") == line_2("3 (latest)")
+    expect printed("choose t --use 3") == line_2("3 (chosen)")
+    expect_refused("choose t --use vote", "no doubtful block")
+    expect held() == "xBCDEEEE"
+  })
+}
+
+test "a malformed --use exits with 2, and one that can't be met with 1" with scenarios {
+  with_reel(() => {
+    expect run_command("choose t").exit_code == 2
+    for wish in ["", "0", "-1", "+1", "1+2", "1.0", "best", "Vote"] {
+      expect run_command("choose t --use={wish}").exit_code == 2
+    }
+
+    for wish in ["4", "258", "99999999999999999999"] {
+      expect_refused("choose t --use {wish}", "block 1")
+    }
+
+    for block in [0, 3] {
+      expect_refused("choose t --blocks {block} --use 1", "no doubtful block")
+    }
+  })
+}
+
+test "choose only replaces zeros, a kept reading or the block's vote" with scenarios {
+  with_reel(() => {
+    if each(true, false) { _ = printed("choose t --use vote") }
+    write_file("t/image", "AAAAABCzmine\0\0\0\0")
+    for wish in ["2", "vote", "latest"] { expect_refused("choose t --use {wish}", "block 2") }
+
+    // Block 2 lacks this reading, but block 1 comes first.
+    write_file("t/image", "AAAAmineEEEE\0\0\0\0")
+    expect_refused("choose t --use 1", "block 1")
+
+    write_file("t/image", "AAAAxBCD\0\0\0\0\0\0\0\0")
+    _ = printed("choose t --use 2")
+    expect held() == "AyCDEEEE"
+  })
+}
+
+test "the only copy of a deleted reading isn't replaced" with scenarios {
+  with_reel(() => {
+    (wish, attempt) = each(("latest", 3), ("2", 2))
+    _ = printed("choose t --use {wish}")
+    remove_file("t/readings/1.{attempt}")
+    expect printed("compare t --blocks 1").ends_with("holds something else\n")
+    expect_refused("choose t --blocks 1 --use 1", "block 1")
+    expect_refused("capture t --reader drive x GOOD x x", "block 1")
+  })
+}
+
+test "a vote outlasts a deleted reading, which the next vote leaves out" with scenarios {
+  with_reel(() => {
+    _ = printed("choose t --use vote")
+    remove_file("t/readings/1.1")
+    expect capture_pass("x x x x").exit_code == 3 and held() == "ABCDEEEE"
+
+    line = "1: readings 2 3; differ at 1,3; holds"
+    expect printed("compare t --blocks 1") == "{line} 1+2+3 (vote)\n"
+    expect printed("choose t --blocks 1 --use vote") == "{line} 2+3 (vote)\n"
+    expect held() == "AyCDEEEE"
   })
 }

@@ -4,7 +4,7 @@ import io
 import sockets
 import server/wal
 import ./capture
-import ./doubts { BlockRange }
+import ./doubts { BlockRange, Wish }
 import ./reader { Reader }
 import ./report
 import ./session
@@ -54,6 +54,7 @@ type Action =
   | report(folder: cli.File)             // list the confirmed, doubtful and missing blocks
   // show how the readings of each doubtful block differ, and which the image holds
   | compare(folder: cli.File, CompareOptions)
+  | choose(folder: cli.File, ChooseOptions)  // set what the image holds for doubtful blocks
 
 data InitOptions {
   blocks: BlockCount,        // how many blocks the tape has
@@ -74,6 +75,11 @@ data PlanOptions {
 
 data CompareOptions {
   blocks: BlockRange?,  // only these blocks, such as 8 or 8-12
+}
+
+data ChooseOptions {
+  use: Wish,            // an attempt's number, vote or latest
+  blocks: BlockRange?,  // only these blocks, such as 8 or 8-12, even if they were chosen by number
 }
 
 type PassCount = Int where it >= 0
@@ -117,6 +123,13 @@ fn run(action: Action) -> u8 {
       Console.print(report.plan(capture.inspect(folder.path()), options.stretch))
     :report(folder) => print_report(folder.path())
     :compare(folder, options) => for line in doubts.compare(folder.path(), options.blocks) {
+      Console.print(line)
+    }
+    :choose(folder, options) => for line in doubts.choose(
+      folder.path(),
+      options.blocks,
+      options.use,
+    ) {
       Console.print(line)
     }
   }
