@@ -1,16 +1,20 @@
 // These tests run the real main on a simulated machine.
 import io
+import tasks
 import server/scenarios {
-  CommandResult, main_host, power_loss, read_file, remove_file, run_command, write_file,
+  CommandResult, check_concurrent, main_host, power_loss, read_file, remove_file, run_command,
+  start_command, wait, write_file,
 }
 import ./main
 
-// Its arguments begin with a word for each block: x is bad, ?ABCD is doubtful and ABCD is good.
+// Its arguments begin with a word for each block: x is bad, z hangs, ?ABCD is doubtful and ABCD is
+// good.
 fn reader() -> u8 {
   args = Env.args()
   numbers = args.last_items(3).filter_map(arg => arg.to_int())
   for block in numbers[0]..numbers[0] + numbers[1] {
     word = args[block]
+    if word == "z" { _ = tasks.sleep(24h) }
     answer = match word.strip_prefix("?") {
       some(contents) => "doubtful {block}\n{contents}end\n"
       none => if word == "x" { "bad {block}\n" } else { "good {block}\n{word}end\n" }
@@ -228,5 +232,80 @@ test "a vote outlasts a deleted reading, which the next vote leaves out" with sc
     expect printed("compare t --blocks 1") == "{line} 1+2+3 (vote)\n"
     expect printed("choose t --blocks 1 --use vote") == "{line} 2+3 (vote)\n"
     expect held() == "AyCDEEEE"
+  })
+}
+
+test "report, plan and a later capture print what they would have with no choice" with scenarios {
+  with_reel(() => {
+    earlier = (printed("report t"), printed("plan t"))
+    if each(none, "2", "vote", "latest") is some(wish) { _ = printed("choose t --use {wish}") }
+    expect (printed("report t"), printed("plan t")) == earlier
+    expect capture_pass("x GOOD ?2222 x").stdout
+      == "2 confirmed, 1 doubtful, 1 missing (2 out of allowance)\n"
+  })
+}
+
+test "choose refuses a folder that's in use, and after a crash saves what was waiting"
+    with scenarios {
+  with_reel(() => {
+    _ = printed("choose t --use vote")
+    word = each("LAST", "?LAST")
+    _ = start_command("capture t --reader drive x {word} z x")
+    wait(5s)
+    expect_refused("choose t --use 2", "in use")
+    expect printed("compare t --blocks 2") == line_2("2+3 (vote)")
+
+    _ = run_command("init u --blocks 3 --block-size 4")
+    _ = start_command("capture u --reader drive {word} ?1111 z")
+    wait(5s)
+    power_loss()
+    waiting = run_command("compare u")
+    expect waiting.exit_code == 0
+      and waiting.stdout == ""
+      and waiting.stderr.contains("yet to be saved")
+    expect printed("choose u --use 1").lines().size == if word == "LAST" { 1 } else { 2 }
+    expect read_file("u/image") == "LAST1111\0\0\0\0"
+    expect held() == if word == "LAST" { "LASTEEEE" } else { "ABCDEEEE" }
+  })
+}
+
+test "whatever stops choose, the next run leaves it all done or not begun" with scenarios {
+  set_time_limit(120s)
+  with_reel(() => {
+    _ = printed("choose t --blocks 1 --use vote")
+    _ = capture_pass("x ?xBCD ?2222 x")
+    (earlier, report) = (printed("compare t"), printed("report t"))
+    result = simulate(() => run_command("choose t --use vote"))
+
+    // Even before the recovery, compare names no bytes that the image doesn't have.
+    image = held()  // This comes first, since simulate may cut the power after the next command.
+    line = run_command("compare t --blocks 1").stdout
+    if line.ends_with("1+2+3 (vote)\n") { expect image.starts_with("ABCD") }
+    if line.ends_with("1+2+3+4 (vote)\n") { expect image.starts_with("xBCD") }
+
+    if each(true, false) {
+      expect capture_pass("x x x x").exit_code == 3
+    } else {
+      expect run_command("choose t --blocks 0 --use 1").stderr.contains("no doubtful block")
+    }
+
+    power_loss()
+    if result.exit_code != 0 and printed("compare t") == earlier {
+      expect held() == "ABCD2222"
+    } else {
+      expect held() == "xBCDEEEE" and printed("compare t").count("3+4 (vote)") == 2
+    }
+
+    expect printed("report t") == report
+  })
+}
+
+test "choose is safe beside another choose, or a capture" with scenarios {
+  set_time_limit(120s)
+  other = each("choose t --blocks 1 --use 2", "capture t --reader drive x GOOD ?2222 x")
+  with_reel(() => {
+    check_concurrent("choose t --use vote", other, reads: ["compare t", "report t"], busy: [
+      "in use",
+    ])
   })
 }
