@@ -45,7 +45,7 @@ None.
 - No attempt is charged unless the disk has room for the most that its readings could take: four
   times their size, 8 KiB a block and 1 MiB. A disk that doesn't give its free space isn't checked.
 - Under a limit on file size, no attempt is charged unless one file could hold the whole image, and
-  could hold that much room plus twice the map.
+  could hold that much room plus twice the map. `choose` needs the same, with 1 MiB as its room.
 - No block is charged unless its bytes in the image are all zeros, or match one of its files in
   readings/ or its vote. Otherwise `capture` stops there, as it does if it may not write the image.
   An image is only resized if it's empty.

@@ -497,7 +497,7 @@ fn check_room(held: io.Lock, span: Span, block_size: BlockSize) {
 }
 
 // No write may go past the limit on file size, even in an image that's already that long.
-fn check_size_limit(folder: Path, shape: Tape, readings: Int) {
+pub fn check_size_limit(folder: Path, shape: Tape, readings: Int) {
   limit = match Process.resource_limit(:file_size) {
     :ok(soft, _) => soft
     :failed(reason) => fail reason

@@ -86,6 +86,7 @@ pub fn choose(folder: Path, range: BlockRange?, wish: Wish) -> List<Text> {
   // A refusal has to come before any block is set, and the bytes of them all may not fit in memory.
   // So the readings are read once to check them, and again to use them.
   for block in blocks { check_settable(folder, target.ledger, block, wish) }
+  capture.check_size_limit(folder, target.ledger.tape, 0)
 
   var lines = List<Text>()
   for batch in blocks.chunks(capture.batch_bytes.ceil_div(target.ledger.tape.block_size)) {

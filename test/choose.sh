@@ -49,3 +49,8 @@ check 0 'differ at 0-1,16777215; holds 3 (latest)' "$PROGRAM" compare wide --blo
 mv aside wide/readings/1.1
 check 0 '1: readings' "$PROGRAM" choose wide --use vote
 cmp source wide/image
+
+echo "a limit on file size that's below the image's is named, and tears no block"
+choose_under() (ulimit -f $(($1 / 512)) && "$PROGRAM" choose wide --use 1)
+check 1 limit choose_under $((24 << 20))
+cmp source wide/image
