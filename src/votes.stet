@@ -28,7 +28,6 @@ pub fn save(folder: Path, block: Int, voted: [u8]) {
   claim if succeeds { io.save(_, voted, true) returned _ }
   claim never uses files except [files.read, io.make_folders, io.save]
 
-  // A copy may have left it out, if it was empty.
-  if not io.exists(folder_in(folder)) { io.make_folders(folder_in(folder)) }
+  io.make_folders(folder_in(folder))  // A copy may have left it out, if it was empty.
   io.save(path(folder, block), voted)
 }
