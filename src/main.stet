@@ -86,6 +86,8 @@ type PassCount = Int where it >= 0
 type Timeout = Duration where it > 0s
 
 Action is cli.Cli
+CompareOptions is cli.Cli { blocks as "--blocks RANGE" }
+ChooseOptions is cli.Cli { use as "--use WHAT", blocks as "--blocks RANGE" }
 
 const default_stretch = 64
 const incomplete_exit_code = 3
