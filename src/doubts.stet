@@ -79,13 +79,25 @@ pub fn choose(folder: Path, range: BlockRange?, wish: Wish) -> List<Text> {
   claim never uses programs
   claim Capture.charge never called and Capture.deliver never called
 
+  // No block is set until every one of them has passed its checks.
+  claim before Capture.choose(_, _) {
+    any blocks_to_set(_, _) returned blocks {
+      every block in blocks { check_settable(folder, _, block, wish) returned _ }
+    }
+  }
+
   var target = capture.open(folder)
   blocks = blocks_to_set(target.ledger, range)
   if blocks.is_empty() { fail Refusal.nothing_to_set }
 
   // A refusal has to come before any block is set, and the bytes of them all may not fit in memory.
   // So the readings are read once to check them, and again to use them.
-  for block in blocks { check_settable(folder, target.ledger, block, wish) }
+  for at, block in blocks {
+    invariant every done in blocks[..at] { check_settable(folder, _, done, wish) returned _ }
+
+    check_settable(folder, target.ledger, block, wish)
+  }
+
   capture.check_size_limit(folder, target.ledger.tape, 0)
 
   var lines = List<Text>()
@@ -112,6 +124,10 @@ fn blocks_to_set(state: Ledger, range: BlockRange?) -> List<Int> {
 }
 
 fn check_settable(folder: Path, state: Ledger, block: Int, wish: Wish) {
+  claim if succeeds {
+    any capture.check_replaceable(_, _, span) returned _ { span.first == block }
+  }
+
   found = capture.kept_readings(folder, state, block)
   if wish is :numbered(_) { _ = choice_for(block, found, wish) }
   capture.check_replaceable(folder, state, Span { first: block, count: 1 })

@@ -154,6 +154,11 @@ pub fn Ledger.apply(edit self, record: Record) -> Bool {
   // Choosing changes nothing that the report or the planner looks at.
   claim if record is :chosen(_) { @map == old @map }
 
+  // Each choice that's recorded stands, and choosing the latest reading leaves none.
+  claim if result and record is :chosen(choices) {
+    every choice in choices { stands(choice, @choices) }
+  }
+
   // A block keeps its choice until it's chosen again, or a good reading of it is saved.
   claim every block: BlockNumber {
     @choices.get(block) == (old @choices).get(block)
@@ -180,7 +185,13 @@ pub fn Ledger.apply(edit self, record: Record) -> Bool {
       true
     }
     :chosen(choices) => {
-      for choice in choices {
+      for at, choice in choices {
+        invariant every earlier in choices[..at] {
+          stands(earlier, @choices)
+            and @unwritten.last() is some(previous)
+            and earlier.block <= previous.block
+        }
+
         if not @accept_choice(choice) { return false }
       }
 
@@ -202,6 +213,10 @@ pub fn Ledger.apply(edit self, record: Record) -> Bool {
       true
     }
   }
+}
+
+spec fn stands(choice: Choice, choices: Choices) -> Bool {
+  choices.get(choice.block) == if choice.source is :latest(_) { none } else { some(choice.source) }
 }
 
 spec fn has_good_reading(readings: [Reading], block: Int) -> Bool {
