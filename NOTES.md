@@ -1,7 +1,9 @@
 # Notes
 
 ## Open questions
-None.
+- **Should a vote stand once one of its readings is deleted?** The ticket says that a deleted reading
+  is left out, and also that a vote isn't recounted. For now it stands, and its line still names
+  that reading, as in `readings 2 3; ...; holds 1+2+3 (vote)`. The next vote leaves it out.
 
 ## Rules that must always hold
 1. The tape never moves for an attempt that isn't on record, even if the power fails.
@@ -73,6 +75,7 @@ None.
 - If a reading that was chosen by number is deleted, its block `holds something else`. The image may
   then have the only copy, so `capture` and `choose` stop there, as for a deleted latest reading.
 - A number in `--blocks` or `--use` is just digits. However large it is, it isn't malformed.
+- A vote isn't chosen unless its file in votes/ may be written.
 - When `compare` or `choose` refuses a block, it prints no line for any.
 - If a crash or a failing disk stops `choose`, the choices that had reached the journal are finished
   by the next `capture` or `choose`. Until then, or beside a run that's saving, `compare` may say
