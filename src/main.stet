@@ -110,6 +110,10 @@ fn print_report(folder: Path) {
   }
 }
 
+fn print_lines(lines: [Text]) {
+  for line in lines { Console.print(line) }
+}
+
 fn run(action: Action) -> u8 {
   match action {
     :init(folder, options) => {
@@ -124,16 +128,9 @@ fn run(action: Action) -> u8 {
     :plan(folder, options) =>
       Console.print(report.plan(capture.inspect(folder.path()), options.stretch))
     :report(folder) => print_report(folder.path())
-    :compare(folder, options) => for line in doubts.compare(folder.path(), options.blocks) {
-      Console.print(line)
-    }
-    :choose(folder, options) => for line in doubts.choose(
-      folder.path(),
-      options.blocks,
-      options.use,
-    ) {
-      Console.print(line)
-    }
+    :compare(folder, options) => print_lines(doubts.compare(folder.path(), options.blocks))
+    :choose(folder, options) =>
+      print_lines(doubts.choose(folder.path(), options.blocks, options.use))
   }
 
   0
