@@ -1,9 +1,11 @@
 # Notes
 
 ## Open questions
-- **Should a vote stand once one of its readings is deleted?** The ticket says that a deleted reading
-  is left out, and also that a vote isn't recounted. For now it stands, and its line still names
-  that reading, as in `readings 2 3; ...; holds 1+2+3 (vote)`. The next vote leaves it out.
+- **May `capture --blocks` spend a block's last attempt behind another block?** The ticket asks for
+  "as many blocks as it can" at a time, and accepts that unreached blocks stay charged. But it doesn't
+  withdraw README.md's promise that a last attempt is never spent that way, and without that promise
+  a block could run out of allowance having never been read. For now it holds (rule 17). The cost is
+  a start of the reader for each block that's on its last attempt.
 
 ## Rules that must always hold
 1. The tape never moves for an attempt that isn't on record, even if the power fails.
@@ -24,6 +26,9 @@
 13. If `choose` is interrupted, even by a power cut, the next `capture` or `choose` recovers unaided,
     and leaves each block wholly as it was or wholly as chosen.
 14. readings/ only gets what the reader gave.
+15. A run with `--blocks` never charges or asks for a block outside the range.
+16. A run with `--blocks` never charges or asks for a block twice.
+17. A block's last attempt is never spent behind another block, where the reader might not reach it.
 
 ## Other rules
 - Only the reader vouches for a block. Doubtful readings that agree don't confirm it, since a drive
@@ -35,10 +40,14 @@
 - A map that has been cut short stays refused, since nobody knows what the tape has been through.
   `printf '%017d\n' 0 0 > tally` overrides that, and forgets the attempts that were lost, which
   gives up rule 2. What they saved isn't written over, unless the user blanks it (see README.md).
-- Only the pass over easy stretches asks for several blocks at once, and only for blocks that have
-  never been charged. With an allowance of 1, every block is asked for alone.
+- Without `--blocks`, only the pass over easy stretches asks for several blocks at once, and only for
+  blocks that have never been charged. With an allowance of 1, every block is asked for alone.
 - That pass skips the stretch that begins at a bad or doubtful block, up to the next confirmed one.
 - Retries take the blocks with the fewest attempts first.
+- `capture --blocks` passes over blocks that are confirmed or out of allowance. If that leaves none,
+  it makes no pass, and prints the totals as usual.
+- A range that runs off the tape is refused even with `--passes 0`. As with `choose`, what a crash
+  left in the journal is saved first.
 - An attempt that a crash interrupts stays charged. Its readings that had reached the journal are
   saved by the next `capture`, even with `--passes 0`, and aren't read again.
 - The reader is checked before each attempt, as README.md says. Its `#!` line is read as Linux reads
