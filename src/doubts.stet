@@ -1,26 +1,9 @@
 // The commands that use the kept readings of doubtful blocks.
+import ./block_range { BlockRange }
 import ./capture { Capture }
 import ./ledger { Choice, Ledger }
 import ./readings { Readings, Source }
 import ./tape { Span }
-
-// The blocks that the user named, which may not all be on the tape.
-pub data BlockRange { first: Size, last: Size }
-
-pub BlockRange is Shown {
-  fn text(self) -> Text { "{@first}-{@last}" }
-}
-
-pub BlockRange is FromText {
-  misfit = "must be a block or a range of them, such as 8 or 8-12"
-
-  fn read(text: Str) -> BlockRange? {
-    (start, end) = text.cut('-')
-    first = try start.bytes.parse_size_clamped()
-    last = try (end else start).bytes.parse_size_clamped()
-    if first <= last { BlockRange { first, last } } else { none }
-  }
-}
 
 // What the user wants each block to hold.
 pub type Wish = numbered(attempt: Size) | vote | latest
@@ -46,12 +29,11 @@ pub Wish is FromText {
   }
 }
 
-pub type Refusal = off_tape(last_block: Int) | nothing_to_set | lacks_reading(block: Int)
+pub type Refusal = nothing_to_set | lacks_reading(block: Int)
 
 pub Refusal is Shown {
   fn text(self) -> LogLine {
     match self {
-      :off_tape(last_block) => "--blocks runs off the tape, which ends at {last_block}"
       :nothing_to_set => "there's no doubtful block to set (one chosen by number needs --blocks)"
       :lacks_reading(block) => "block {block} has no reading from that attempt"
     }
@@ -154,12 +136,10 @@ fn choice_for(block: Int, found: Readings, wish: Wish) -> Choice {
 }
 
 fn doubtful_blocks(state: Ledger, range: BlockRange?) -> List<Int> {
-  last_block = state.tape.blocks - 1
-  BlockRange { first, last } = (range else BlockRange { first: 0, last: last_block })
-  if last > last_block { fail Refusal.off_tape(last_block) }
+  span = range?.span_on(state.tape) else Span { first: 0, count: state.tape.blocks }
 
   var blocks = List<Int>()
-  for block in first..last + 1 {
+  for block in span.first..span.end() {
     if state.map.blocks[block].state is :doubtful { blocks.push(block) }
   }
 

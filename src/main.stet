@@ -3,8 +3,9 @@ import exec
 import io
 import sockets
 import server/wal
+import ./block_range { BlockRange }
 import ./capture
-import ./doubts { BlockRange, Wish }
+import ./doubts { Wish }
 import ./reader { Reader }
 import ./report
 import ./session

@@ -1,0 +1,31 @@
+// The value of --blocks.
+import ./tape { Span, Tape }
+
+// The blocks that the user named, which may not all be on the tape.
+pub data BlockRange { first: Size, last: Size } where first <= last
+
+pub BlockRange is Shown {
+  fn text(self) -> Text { "{@first}-{@last}" }
+}
+
+pub BlockRange is FromText {
+  misfit = "must be a block or a range of them, such as 8 or 8-12"
+
+  fn read(text: Str) -> BlockRange? {
+    (start, end) = text.cut('-')
+    first = try start.bytes.parse_size_clamped()
+    last = try (end else start).bytes.parse_size_clamped()
+    if first <= last { BlockRange { first, last } } else { none }
+  }
+}
+
+pub data OffTape { last_block: Int }
+
+pub OffTape is Shown {
+  fn text(self) -> LogLine { "--blocks runs off the tape, which ends at {@last_block}" }
+}
+
+pub fn BlockRange.span_on(self, shape: Tape) -> Span {
+  if @last >= shape.blocks { fail OffTape { last_block: shape.blocks - 1 } }
+  Span { first: @first, count: @last - @first + 1 }
+}
