@@ -3,12 +3,14 @@
 import ./block_map { BlockMap }
 import ./tape { BlockCount, Span }
 
-// The kinds of pass, from the likeliest to give data to the least.
+// The kinds of pass. The planner picks among the first four, from the likeliest to give data to the
+// least.
 pub type Pass =
   | sweep
   | edges
   | inside
   | retry(attempts: u8)  // The blocks that have been charged just this many times.
+  | range(Span)          // The blocks that the user named, once each.
 
 pub Pass is Shown {
   fn text(self) -> LogLine {
@@ -17,6 +19,7 @@ pub Pass is Shown {
       :edges => "edges of bad areas"
       :inside => "insides of bad areas"
       :retry(attempts) => "retries, attempt {Int(attempts) + 1}"
+      :range(range) => "range {range}"
     }
   }
 }
@@ -63,7 +66,9 @@ pub fn Pass.next_span(self, map: BlockMap, stretch: BlockCount, previous: Span?)
   }
 
   from = match previous {
-    none => 0
+    none => if self is :range(range) { Int(range.first) } else { 0 }
+    // The reader may not have reached all of that span, but all of it has been charged.
+    some(span) if self is :range(_) => span.end()
     // Looking one block back lets the far edge of a bad area be worked inward.
     some(span) if self is :edges => max(span.first - 1, 0)
     some(span) => span.first
@@ -72,9 +77,7 @@ pub fn Pass.next_span(self, map: BlockMap, stretch: BlockCount, previous: Span?)
   first = try @find_start(map, stretch, from)
 
   var count = 1
-  if self is :sweep {
-    while count < stretch and can_follow(map, first + count) { count += 1 }
-  }
+  while count < stretch and @can_follow(map, first + count) { count += 1 }
 
   Span { first, count }
 }
@@ -107,6 +110,7 @@ fn Pass.find_start(self, map: BlockMap, stretch: BlockCount, from: Size) -> Size
       :edges => block.state is :unreached and is_edge(map, at)
       :inside => block.state is :unreached
       :retry(attempts) => block.attempts == attempts
+      :range(range) => at < range.end()
     }
 
     if belongs and map.is_wanted(at) { return at }
@@ -120,9 +124,15 @@ fn is_edge(map: BlockMap, at: Size) -> Bool {
 }
 
 // A block that follows another in a span may be charged without being reached. It runs that risk
-// only once, and only if it has another attempt to fall back on.
-fn can_follow(map: BlockMap, at: Int) -> Bool {
-  map.is_wanted(at) and map.blocks[at].attempts == 0 and map.allowance > 1
+// only if it has another attempt to fall back on, and only once unless the user asks.
+fn Pass.can_follow(self, map: BlockMap, at: Int) -> Bool {
+  if not map.is_wanted(at) or map.allowance - map.blocks[at].attempts < 2 { return false }
+
+  match self {
+    :sweep => map.blocks[at].attempts == 0
+    :range(range) => at < range.end()
+    :edges | :inside | :retry(_) => false
+  }
 }
 
 // The blocks that a pass would ask for if every reading were good, with neighbors joined.
