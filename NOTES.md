@@ -45,7 +45,7 @@
 - That pass skips the stretch that begins at a bad or doubtful block, up to the next confirmed one.
 - Retries take the blocks with the fewest attempts first.
 - `capture --blocks` passes over blocks that are confirmed or out of allowance. If that leaves none,
-  it makes no pass, and prints the totals as usual.
+  it starts no reader, and prints the totals as usual.
 - A range that runs off the tape is refused even with `--passes 0`. As with `choose`, what a crash
   left in the journal is saved first.
 - An attempt that a crash interrupts stays charged. Its readings that had reached the journal are

@@ -222,6 +222,14 @@ test "the only copy of a deleted reading isn't replaced" with scenarios {
   })
 }
 
+test "with capture --blocks too, only a good reading replaces a choice" with scenarios {
+  with_reel(() => {
+    _ = printed("choose t --use vote")
+    expect capture_pass("x ?1111 GOOD x --blocks 1-2").exit_code == 3 and held() == "ABCDGOOD"
+    expect read_file("t/readings/1.4") == "1111"
+  })
+}
+
 test "a vote outlasts a deleted reading, which the next vote leaves out" with scenarios {
   with_reel(() => {
     _ = printed("choose t --use vote")

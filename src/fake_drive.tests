@@ -39,8 +39,8 @@ pub fn reader() -> u8 {
         print("bad {block}\n")
         break
       }
-      '?' => print("doubtful {block}\n?{block}.{times}end\n")
-      '3' if times < 3 => print("doubtful {block}\n?{block}.{times}end\n")
+      '?' => print("doubtful {block}\n?{block % 10}.{times}end\n")
+      '3' if times < 3 => print("doubtful {block}\n?{block % 10}.{times}end\n")
       'g' => print("dd: 1+0 records in\n")
       'q' => break
       '!' => return 5

@@ -66,6 +66,7 @@ data InitOptions {
 data CaptureOptions {
   reader: cli.Setting,                    // run as: READER [READER_ARGS] FIRST COUNT BLOCK_SIZE
   stretch: BlockCount = default_stretch,  // the most blocks to ask for in one attempt
+  blocks: BlockRange?,                    // one pass over just these blocks, such as 8 or 8-12
   passes: PassCount?,                     // stop after this many passes
   timeout: Timeout?,                      // stop if one attempt takes longer than this
 }
@@ -87,6 +88,7 @@ type PassCount = Int where it >= 0
 type Timeout = Duration where it > 0s
 
 Action is cli.Cli
+CaptureOptions is cli.Cli { blocks as "--blocks RANGE" }
 CompareOptions is cli.Cli { blocks as "--blocks RANGE" }
 ChooseOptions is cli.Cli { use as "--use WHAT", blocks as "--blocks RANGE" }
 
@@ -94,7 +96,12 @@ const default_stretch = 64
 const incomplete_exit_code = 3
 
 fn run_capture(folder: Path, drive: Reader, options: CaptureOptions) -> u8 {
-  limits = session.Limits { stretch: options.stretch, passes: options.passes }
+  limits = session.Limits {
+    stretch: options.stretch,
+    passes: options.passes,
+    blocks: options.blocks,
+  }
+
   (totals, received) =
     sockets.until_signal([:int, :term, :hup], forever, () => session.run(folder, drive, limits))
   Console.print("{totals}")

@@ -353,3 +353,101 @@ test "after a crash, plan and report allow for the readings in the journal" with
     expect requests() == "0-2"
   })
 }
+
+test "--blocks goes over its range once, however many passes are allowed" with scenarios {
+  with_tape(14, () => {
+    passes = each("", "--passes 1", "--passes 5")
+    expect run_command(command("........x..?.. --blocks 8-12 {passes}")) == CommandResult {
+      exit_code: 3,
+      stdout: "1 confirmed, 1 doubtful, 12 missing (0 out of allowance)\n",
+      stderr: "pass 1: range 8-12\n",
+    }
+
+    expect requests() == "8-10 11-12" and charges() == "00000000111110"
+  })
+}
+
+// A digit for each block.
+fn charges() -> Text { audit().map.blocks.map(block => "{block.attempts}").join("") }
+
+test "--blocks spares saved and spent blocks, and risks no last attempt" with scenarios {
+  with_tape(6, () => {
+    for _ in 0..4 {
+      expect run_command(command("..x.?. --blocks 1-4")).exit_code == 3
+    }
+
+    expect requests() == "1-3 4 2-4 2 3 4" and charges() == "013330"
+    expect audit().map.is_confirmed(3)
+    expect kept_readings(4) == ["?4.1", "?4.2"] and read_file("t/readings/4.2") is none
+  })
+}
+
+test "the range isn't remembered, and the exit code is for the whole tape" with scenarios {
+  with_tape(4, () => {
+    expect run_command(command(".... --blocks 2")).exit_code == 3
+    expect run_command("plan t").stdout == "next pass: easy stretches\n0-1\n3\n"
+    expect run_command(command(each("....", ".... --blocks 0-3"))).exit_code == 0
+    expect requests() == "2 0-1 3"
+  })
+}
+
+test "a range that's refused, or allowed no pass, costs nothing" with scenarios {
+  with_tape(4, () => {
+    for range in ["", "a", "-1", "1-", "1-2-3", "1,2", "2-1", "9-8"] {
+      result = run_command(command(".... --blocks={range}"))
+      expect result.exit_code == 2 and result.stdout == ""
+    }
+
+    for range in ["4", "1-4", "1-4 --passes 0", "0-4294967296", "99999999999999999999"] {
+      expect run_command(command(".... --blocks {range}")) == CommandResult {
+        exit_code: 1,
+        stderr: "tapesave: --blocks runs off the tape, which ends at 3\n",
+      }
+    }
+
+    expect run_command(command(".... --blocks 0-3 --passes 0")).exit_code == 3
+    expect requests() == "" and charges() == "0000"
+  })
+}
+
+test "a broken reader ends a pass over a range" with scenarios {
+  with_tape(4, () => {
+    breakage = each(Breakage.all)
+    expect run_command(command("{breakage.picture} --blocks 0-3 --timeout 20s")) == CommandResult {
+      exit_code: 1,
+      stderr: "pass 1: range 0-3\ntapesave: the reader failed on 0-2: {breakage.message}\n",
+    }
+
+    expect charges() == "1110" and audit().map.is_confirmed(0)
+  })
+}
+
+test "a signal ends a pass over a range, after the attempt that was paid for" with scenarios {
+  with_tape(6, () => {
+    process = start_command(command("...... --blocks 1-5"))
+    wait(1500ms)
+    process.signal(:int)
+    expect process.wait_for_exit(1m) is not none
+    expect process.stdout().starts_with("3 confirmed") and charges() == "011100"
+  })
+}
+
+test "--blocks doesn't ask again for what a crash left in the journal" with scenarios {
+  with_tape(4, () => {
+    _ = start_command(command("..z."))
+    wait(5s)
+    power_loss()
+    expect run_command(command("??.. --blocks 1-3")).exit_code == 0
+    expect requests() == "0-2 2-3" and charges() == "1121"
+  })
+}
+
+test "whatever fails, --blocks charges no block twice, and none outside its range" with scenarios {
+  set_time_limit(120s)
+  with_tape(6, () => {
+    _ = simulate(() => run_command(command(".?x... --blocks 1-4")))
+    for at, block in audit().map.blocks {
+      expect block.attempts <= if 1 <= at <= 4 { 1 } else { 0 }
+    }
+  })
+}
