@@ -26,6 +26,11 @@ pub OffTape is Shown {
 }
 
 pub fn BlockRange.span_on(self, shape: Tape) -> Span {
+  claim fails == (@last >= shape.blocks)
+  claim if succeeds {
+    result.first == @first and result.first + result.count - 1 == @last
+  }
+
   if @last >= shape.blocks { fail OffTape { last_block: shape.blocks - 1 } }
   Span { first: @first, count: @last - @first + 1 }
 }

@@ -65,6 +65,11 @@ pub fn Pass.next_span(self, map: BlockMap, stretch: BlockCount, previous: Span?)
     result is not none
   }
 
+  claim if self is :range(range) {
+    start = if previous is some(span) { span.first + span.count } else { Int(range.first) }
+    is_next_in_range(result, map, start, range.first + range.count, stretch)
+  }
+
   from = match previous {
     none => if self is :range(range) { Int(range.first) } else { 0 }
     // The reader may not have reached all of that span, but all of it has been charged.
@@ -89,6 +94,20 @@ spec fn is_sparing(map: BlockMap, span: Span) -> Bool {
     attempts_left = map.allowance - map.blocks[at].attempts
     map.blocks[at].state is not :confirmed and attempts_left >= if at == span.first { 1 } else { 2 }
   }
+}
+
+// The span lies in `start..end`, passes over no block that may be read, and is as long as it can
+// be.
+spec fn is_next_in_range(next: Span?, map: BlockMap, start: Int, end: Int, stretch: Int) -> Bool {
+  span = next else return every at in start..end { not map.is_wanted(at) }
+  beyond = span.first + span.count
+  start <= span.first
+    and beyond <= end
+    and (every at in start..span.first { not map.is_wanted(at) })
+    and (span.count == stretch
+      or beyond == end
+      or not map.is_wanted(beyond)
+      or map.allowance - map.blocks[beyond].attempts == 1)
 }
 
 fn Pass.find_start(self, map: BlockMap, stretch: BlockCount, from: Size) -> Size? {

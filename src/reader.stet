@@ -24,6 +24,10 @@ const grace = 10s
 pub fn Reader.attempt(self, edit target: Capture, span: Span) {
   claim after Reader.read(_, _, _) returned _ { Capture.save called }
 
+  // It charges just this span, and just once.
+  claim before Capture.charge(_, charged) { charged == span and Capture.charge never called }
+  claim if succeeds { Capture.charge never failed }
+
   // A mistyped command, or a script that can't start, shouldn't cost an attempt.
   claim before Capture.charge(_, _) {
     exec.check_exists returned _ and first_line.check(@program) returned _

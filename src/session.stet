@@ -20,9 +20,16 @@ pub fn run(folder: Path, drive: Reader, limits: Limits) -> Totals {
       or result.out_of_allowance == result.doubtful + result.missing
   }
 
+  // Given a range, it charges no block outside it, and none twice.
+  claim before Capture.charge(_, span) {
+    if limits.blocks is some(named) { is_new_within(span, named.first, named.last + 1) }
+  }
+
   var target = capture.open(folder), passes = 0
   range = limits.blocks?.span_on(target.ledger.tape)
   while passes != limits.passes and not is_canceled() {
+    invariant passes >= 0 and (passes > 0 or Capture.charge never called)
+
     pass = match range {
       some(span) => if passes == 0 { Pass.range(span) } else { break }
       none => planner.next_pass(target.ledger.map, limits.stretch) else break
@@ -37,14 +44,33 @@ pub fn run(folder: Path, drive: Reader, limits: Limits) -> Totals {
 }
 
 fn make_pass(edit target: Capture, drive: Reader, pass: Pass, stretch: BlockCount) {
+  claim before Capture.charge(_, span) {
+    if pass is :range(range) { is_new_within(span, range.first, range.first + range.count) }
+  }
+
   var previous: Span? = none
   while pass.next_span(target.ledger.map, stretch, previous) is some(span) {
+    invariant if pass is :range(range) {
+      start = if previous is some(done) { done.first + done.count } else { Int(range.first) }
+      range.first <= start and is_uncharged_from(start)
+    }
+
     if is_canceled() { break }
 
     // An attempt is paid for in advance, so cutting it short would waste it.
     tasks.uncanceled(forever, () => drive.attempt(edit target, span))
     previous = span
   }
+}
+
+spec fn is_new_within(span: Span, start: Int, end: Int) -> Bool {
+  start <= span.first and span.first + span.count <= end and is_uncharged_from(span.first)
+}
+
+// A charge that failed may still have reached the disk, so there mustn't have been one.
+spec fn is_uncharged_from(block: Int) -> Bool {
+  Capture.charge never failed
+    and every Capture.charge(_, span) returned _ { span.first + span.count <= block }
 }
 
 // Yielding first gives a signal the chance to arrive.
