@@ -1,5 +1,6 @@
 import cli
 import exec
+import file_details
 import io
 import sockets
 import server/wal
@@ -44,6 +45,30 @@ claim never uses files except [
   wal.BlockingLog.checkpoint_if_due,
   tally.open,
   votes.prepare,
+]
+
+// A path may come to mean another capture, so only the journal changes a file by its path. Any
+// other file is changed through a folder that's already open.
+claim never uses files except [
+  files.read,
+  exec.run_streaming,
+  io.make_folders,
+  io.Folder.open_to_edit,
+  io.Folder.lock,
+  io.Folder.make_folders,
+  io.Folder.open_to_write,
+  io.Folder.create_new,
+  io.Folder.save,
+  io.Folder.rename,
+  io.Folder.remove,
+  io.File.write_at,
+  io.File.resize,
+  io.File.sync,
+  file_details.set_metadata,
+  FileControl.check_write_access_in,
+  wal.open_blocking,
+  wal.BlockingLog.append,
+  wal.BlockingLog.checkpoint_if_due,
 ]
 
 // Captures a fragile tape. Each read is charged in advance, and a saved block is never read again.
