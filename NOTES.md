@@ -29,6 +29,7 @@
 15. A run with `--blocks` never charges or asks for a block outside the range.
 16. A run with `--blocks` never charges or asks for a block twice.
 17. A block's last attempt is never spent behind another block, where the reader might not reach it.
+18. A run never changes another capture's folder, even if its own folder's name comes to mean that one.
 
 ## Other rules
 - Only the reader vouches for a block. Doubtful readings that agree don't confirm it, since a drive
@@ -75,6 +76,10 @@
   Its loss is only noticed once the journal has been compacted.
 - If a doubtful reading's name in readings/ is taken by other bytes, `capture` stops until that file
   is moved aside. The reading waits in the journal.
+- If its folder's name comes to mean something else, `capture` or `choose` exits with 1 and says
+  "moved", unless it had nothing more to record. The original goes on under whatever name it has.
+- image, tally, readings/ and votes/ may be links, but are only written through ones that stay inside
+  the folder.
 - The map takes up to two bytes of memory for each block, and `plan` twice that. A choice adds a
   small entry, whatever the block's size. `compare` and `choose` hold all of one block's readings.
 - A chosen block stays doubtful, and is reported, planned and retried like any other. A later

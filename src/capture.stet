@@ -14,6 +14,7 @@ import io
 import unix
 import server/wal
 import ./block_map { Block, Run }
+import ./home { Home }
 import ./ledger { Choice, Ledger, Record, replay }
 import ./readings { Kept, Readings }
 import ./tally { Tally }
@@ -21,6 +22,8 @@ import ./tape { BlockSize, Reading, Span, Tape }
 import ./votes
 
 const journal_name = "map"
+const image_name: Literal = "image"
+const copy_name: Literal = "image.new"
 
 // Readings or choices are saved whenever this many bytes of them are waiting.
 pub const batch_bytes = 4 << 20
@@ -88,20 +91,22 @@ pub Halted is Shown {
 }
 
 fn map_path(folder: Path, number: Int) -> Path { "{folder}/{journal_name}.{number}" }
-fn image_path(folder: Path) -> Path { "{folder}/image" }
-fn copy_path(folder: Path) -> Path { "{folder}/image.new" }
+fn image_path(folder: Path) -> Path { "{folder}/{image_name}" }
+
+fn reading_name(block: Int, attempt: Int) -> Text { "{block}.{attempt}" }
 
 fn reading_path(folder: Path, block: Int, attempt: Int) -> Path {
-  "{folder}/readings/{block}.{attempt}"
+  "{folder}/readings/{reading_name(block, attempt)}"
 }
 
-pub fn create(folder: Path, shape: Tape) {
-  io.make_folders(folder)
+pub fn create(path: Path, shape: Tape) {
+  io.make_folders(path)
+  folder = home.open(path)
   _lock = lock(folder)
-  if is_taken(folder) { fail Refusal.taken }
+  if is_taken(path) { fail Refusal.taken }
 
   var state: Ledger? = none
-  var journal = wal.open_blocking(folder, journal_name, record => replay(edit state, record))
+  var journal = open_journal(folder, edit state)
   if state is not none { fail Refusal.taken }
 
   // The journal makes its files private, while the tally gets what the umask gives.
@@ -117,7 +122,7 @@ pub fn create(folder: Path, shape: Tape) {
 fn is_taken(folder: Path) -> Bool {
   needed: List<Path> = [
     image_path(folder),
-    copy_path(folder),
+    "{folder}/{copy_name}",
     "{folder}/readings",
     votes.folder_in(folder),
   ]
@@ -132,9 +137,9 @@ fn has_half_a_map(folder: Path) -> Bool {
   })
 }
 
-fn set_map_mode(folder: Path, mode: Int) {
+fn set_map_mode(folder: Home, mode: Int) {
   for number in 0..=1 {
-    file = io.open_to_write(map_path(folder, number), create: false)
+    file = folder.held.open_to_write("{journal_name}.{number}", create: false)
 
     // On a disk such as exFAT, all files have one mode, and setting it can fail.
     if file_details.metadata_of(file).mode != mode { file_details.set_metadata(file, mode: mode) }
@@ -142,12 +147,16 @@ fn set_map_mode(folder: Path, mode: Int) {
   }
 }
 
-fn lock(folder: Path) -> io.Lock {
-  io.lock("{folder}/", 0s) catch e {
-    if e.reason is :busy { fail Refusal.in_use }
-    if e.reason is :missing { fail Refusal.not_set_up }
-    fail e
-  }
+fn lock(folder: Home) -> io.Lock {
+  folder.held.lock(0s) catch io.Error { reason: :busy, .. } { fail Refusal.in_use }
+}
+
+// The journal finds its files by the folder's path, and from then on holds them open.
+fn open_journal(folder: Home, edit state: Ledger?) -> wal.BlockingLog {
+  folder.check_in_place()
+  journal = wal.open_blocking(folder.path, journal_name, record => replay(edit state, record))
+  folder.check_in_place()
+  journal
 }
 
 // Reads the map and changes nothing, so it's safe beside a running capture.
@@ -227,7 +236,7 @@ pub fn vote_of(folder: Path, state: Ledger, block: Int) -> List<u8>? {
 
 // An open capture.
 pub unique type Capture {
-  folder: Path,
+  pub readonly folder: Home,
   journal: wal.BlockingLog,
   tally: Tally,
   // Once a record or a sync has failed, the ledger may be ahead of the disk. So all later work
@@ -238,40 +247,47 @@ pub unique type Capture {
 }
 
 // Locks the capture, and finishes whatever saving a crash interrupted.
-pub fn open(folder: Path) -> Capture {
+pub fn open(path: Path) -> Capture {
   // The journal isn't opened for writing until we hold the lock, and the map has passed inspection.
-  claim before wal.open_blocking(_, _, _) { lock(folder) returned _ and inspect(folder) returned _ }
+  claim before wal.open_blocking(_, _, _) {
+    (any lock(locked) returned _ { locked.path == path }) and inspect(path) returned _
+  }
 
   // An image whose sync may have failed is never written again.
   claim before Capture.save(opened) {
-    if opened.ledger.is_syncing { replace_image_with_copy(folder, opened.ledger) returned _ }
+    if opened.ledger.is_syncing {
+      any replace_image_with_copy(copied, state) returned _ {
+        copied.path == path and state == opened.ledger
+      }
+    }
   }
 
   // The tally is never ahead of what the journal has on the disk.
   claim before tally.open(_, _) { wal.BlockingLog.is_ok returned true }
 
-  claim if succeeds { result.ledger.is_settled() }
+  claim if succeeds { result.ledger.is_settled() and result.folder.path == path }
 
+  folder = home.open(path) catch io.Error { reason: :missing, .. } { fail Refusal.not_set_up }
   held = lock(folder)
 
   // Opening a journal creates or rewrites it, so first refuse a folder that's wrong or incomplete.
-  shape = inspect(folder).tape
+  shape = inspect(path).tape
 
   recover(folder, held) catch e {
-    check_size_limit(folder, shape, 0)  // If that may be to blame, the user has to hear of it.
+    check_size_limit(path, shape, 0)  // If that may be to blame, the user has to hear of it.
     fail e
   }
 }
 
-fn recover(folder: Path, take held: io.Lock) -> Capture {
+fn recover(take folder: Home, take held: io.Lock) -> Capture {
   claim if succeeds { result.ledger.is_settled() }
 
   var state: Ledger? = none
-  var journal = wal.open_blocking(folder, journal_name, record => replay(edit state, record))
+  var journal = open_journal(folder, edit state)
   found = state else fail Refusal.not_set_up
 
   // What was replayed may not last if the journal had no room for its copy of it.
-  if not journal.is_ok() { fail io.error(folder, :full) }
+  if not journal.is_ok() { fail io.error(folder.path, :full) }
 
   if not has_begun(found) { make_image(folder, found.tape) }
   if found.is_syncing {
@@ -290,41 +306,50 @@ fn recover(folder: Path, take held: io.Lock) -> Capture {
   opened
 }
 
-fn make_image(folder: Path, shape: Tape) {
-  image = io.open_to_write(image_path(folder))
+fn make_image(folder: Home, shape: Tape) {
+  image = folder.open_to_write(image_name)
   if image.size() == 0 { image.resize(shape.size()) }
-  check_image(folder, shape)
+  check_image(folder.path, shape)
   image.sync()
 }
 
 // After a failed sync, the holes that were being filled may never reach the disk, even if they're
 // written and synced again. Only a new file is safe.
-fn replace_image_with_copy(folder: Path, state: Ledger) {
+fn replace_image_with_copy(folder: Home, state: Ledger) {
   // Only a whole copy takes the image's place, and only once it has been synced.
-  claim before io.rename(from, to, _) {
-    to.display() == image_path(folder).display()
+  claim before io.Folder.rename(within, from, to, _, into) {
+    within.name == folder.held.name
+      and into is none
+      and to == image_name
       and (every block in 0..state.map.blocks.size {
         if state.map.blocks[block].state is :confirmed | :doubtful {
-          is_copied(block, state.tape.block_size, to.display(), from.display())
+          is_copied(
+            block,
+            state.tape.block_size,
+            folder.held.name_of(to),
+            folder.held.name_of(from),
+          )
         }
       })
-      and after io.File.write_at(_, _, _) returned _ { is_synced(from.display()) }
+      and after io.File.write_at(_, _, _) returned _ { is_synced(folder.held.name_of(from)) }
   }
 
-  claim if succeeds { io.rename(_, image_path(folder), true) returned _ }
+  claim if succeeds { io.Folder.rename(_, _, image_name, true, _) returned _ }
 
   // The original isn't touched.
-  claim before io.File.write_at(file, _, _) { file.name == copy_path(folder).display() }
+  claim before io.File.write_at(file, _, _) { file.name == folder.held.name_of(copy_name) }
   claim before io.File.resize(file, size) {
-    file.name == copy_path(folder).display() and size == state.tape.size()
+    file.name == folder.held.name_of(copy_name) and size == state.tape.size()
   }
 
-  claim before io.remove(path, _) { path == copy_path(folder) }
+  claim before io.Folder.remove(within, name, _) {
+    within.name == folder.held.name and name == copy_name
+  }
 
   Log.line("the last run ended while it was syncing the image, so making a fresh copy of that")
-  original = io.open(image_path(folder))
-  io.remove(copy_path(folder))
-  fresh = io.create_new(copy_path(folder), replacing: image_path(folder))
+  original = folder.open_to_write(image_name, create: false)
+  folder.held.remove(copy_name)
+  fresh = folder.held.create_new(copy_name, replacing: folder.resolve(image_name))
   fresh.resize(state.tape.size())
 
   var first = 0
@@ -346,15 +371,18 @@ fn replace_image_with_copy(folder: Path, state: Ledger) {
 
   fresh.sync()
   fresh.close()
-  io.rename(copy_path(folder), image_path(folder))
+  folder.held.rename(copy_name, image_name)
 }
 
 // A copy that failed may have filled the disk.
-fn discard_copy(folder: Path) {
-  claim before io.remove(path, _) { path == copy_path(folder) }
-  claim never uses files except [io.remove]
+fn discard_copy(folder: Home) {
+  claim before io.Folder.remove(within, name, _) {
+    within.name == folder.held.name and name == copy_name
+  }
 
-  as_cleanup(() => io.remove(copy_path(folder))) catch e { Log.line("couldn't remove {e}") }
+  claim never uses files except [io.Folder.remove]
+
+  as_cleanup(() => folder.held.remove(copy_name)) catch e { Log.line("couldn't remove {e}") }
 }
 
 spec fn is_copied(block: Int, block_size: Int, from: Str, to: Str) -> Bool {
@@ -437,34 +465,35 @@ pub fn Capture.charge(edit self, span: Span) {
   }
 
   claim before Capture.record(_, _) {
-    check_size_limit(old @folder, (old @ledger).tape, span.count) returned _
+    check_size_limit(old @folder.path, (old @ledger).tape, span.count) returned _
       and check_room(_, span, (old @ledger).tape.block_size) returned _
       and check_replaceable(old @folder, old @ledger, span) returned _
   }
 
-  check_size_limit(@folder, @ledger.tape, span.count)
+  check_size_limit(@folder.path, @ledger.tape, span.count)
   check_room(@lock, span, @ledger.tape.block_size)
   check_replaceable(@folder, @ledger, span)
+  @folder.check_in_place()
   @record(:charged(span))
 }
 
 // If the map is older than the image, or readings/ has lost a file, the image may have the only
 // copy of a reading. So a block is only read or chosen if it holds zeros, a kept reading or its
 // vote.
-pub fn check_replaceable(folder: Path, state: Ledger, span: Span) {
-  claim never uses files except [files.read, io.open_to_write]
-  claim before io.open_to_write(_, creates, _) { not creates }
+pub fn check_replaceable(folder: Home, state: Ledger, span: Span) {
+  claim never uses files except [files.read, io.Folder.open_to_write]
+  claim before io.Folder.open_to_write(_, _, creates, _, _) { not creates }
 
-  check_image(folder, state.tape)
+  check_image(folder.path, state.tape)
 
   // Opening it to write means that no attempt is charged for an image that we may only read.
-  image = io.open_to_write(image_path(folder), create: false)
+  image = folder.open_to_write(image_name, create: false)
   size = state.tape.block_size
   for block in span.first..span.end() {
     held = image.read_exact(block * size, size) else fail Refusal.image_changed
     if held.all(byte => byte == 0) { continue }
-    if vote_of(folder, state, block) == held { continue }
-    if not is_kept(folder, block, state.map.blocks[block].attempts, held) {
+    if vote_of(folder.path, state, block) == held { continue }
+    if not is_kept(folder.path, block, state.map.blocks[block].attempts, held) {
       fail Unaccounted { block }
     }
   }
@@ -544,6 +573,7 @@ pub fn Capture.choose(edit self, take choices: List<Choice>) {
   voted =
     choices.filter_map(choice => if choice.source is :vote(_) { Int(choice.block) } else { none })
   votes.prepare(@folder, voted)
+  @folder.check_in_place()
   @record(:chosen(choices))
   @save()
 }
@@ -556,14 +586,14 @@ pub fn Capture.save(edit self) {
     if record is :saved {
       write_unsaved(old @folder, old @ledger) returned _
         and after io.File.write_at(_, _, _) returned _ {
-          is_synced(image_path(old @folder).display())
+          is_synced((old @folder).held.name_of(image_name))
         }
     }
   }
 
   // If that sync fails, the next run has to know of it.
   claim before io.File.sync(file) {
-    if file.name == image_path(old @folder).display() {
+    if file.name == (old @folder).held.name_of(image_name) {
       Capture.record(_, Record.syncing) returned _
     }
   }
@@ -593,13 +623,13 @@ pub fn Capture.save(edit self) {
 }
 
 // It's safe to repeat this after a crash, since it writes the same bytes to the same places.
-fn write_unsaved(folder: Path, state: Ledger) -> io.File {
-  claim if succeeds { result.name == image_path(folder).display() }
+fn write_unsaved(folder: Home, state: Ledger) -> io.File {
+  claim if succeeds { result.name == folder.held.name_of(image_name) }
 
   // Each write is one whole reading, at its own block of the image, which isn't confirmed. Only a
   // good one replaces a choice. Or else it's one whole choice, at its own block, which is doubtful.
   claim before io.File.write_at(file, offset, written) {
-    file.name == image_path(folder).display()
+    file.name == folder.held.name_of(image_name)
       and written.size == state.tape.block_size
       and ((any reading in state.unsaved {
         offset == reading.block * state.tape.block_size
@@ -616,7 +646,7 @@ fn write_unsaved(folder: Path, state: Ledger) -> io.File {
 
   claim never uses files except [
     files.read,
-    io.open_to_write,
+    io.Folder.open_to_write,
     io.File.write_at,
     keep_reading,
     votes.save,
@@ -645,8 +675,8 @@ fn write_unsaved(folder: Path, state: Ledger) -> io.File {
   }
 
   // The image is opened each time, so that we notice if it has been removed during the run.
-  check_image(folder, state.tape)
-  image = io.open_to_write(image_path(folder), create: false)
+  check_image(folder.path, state.tape)
+  image = folder.open_to_write(image_name, create: false)
   for reading in state.unsaved {
     if reading.verdict is :bad { continue }
     if reading.verdict is :doubtful {
@@ -665,21 +695,32 @@ fn write_unsaved(folder: Path, state: Ledger) -> io.File {
   image
 }
 
-fn keep_reading(folder: Path, reading: Reading, attempt: u8) {
+fn keep_reading(folder: Home, reading: Reading, attempt: u8) {
   // A file is only saved under a free name, or over the very same bytes.
-  claim before io.save(path, written, _) {
-    contents_of(path) returned none or contents_of(path) returned some(written)
+  claim before io.Folder.save(within, name, written, _, _) {
+    (any io.Folder.read(from, file, _) failed problem {
+      from.name == within.name and file == name and problem.reason is :missing
+    })
+      or any io.Folder.read(from, file, _) returned kept {
+        from.name == within.name and file == name and kept == written
+      }
   }
 
-  claim if succeeds { io.save(_, reading.bytes, true) returned _ }
-  claim never uses files except [files.read, io.make_folders, io.save]
+  claim if succeeds { io.Folder.save(_, _, reading.bytes, _, true) returned _ }
+  claim never uses files except [files.read, Home.subfolder, io.Folder.save]
 
-  io.make_folders("{folder}/readings")
-  file = reading_path(folder, reading.block, attempt)
-  if contents_of(file) is some(kept) and kept != reading.bytes { fail NameTaken { file } }
+  subfolder = folder.subfolder("readings")
+  name = reading_name(reading.block, attempt)
+  is_taken = (subfolder.read(name) != reading.bytes) catch io.Error { reason: :missing, .. } {
+    false
+  }
+
+  if is_taken {
+    fail NameTaken { file: reading_path(folder.path, reading.block, attempt) }
+  }
 
   // If an interrupted save left the same bytes there, their name may not be synced yet.
-  io.save(file, reading.bytes)
+  subfolder.save(name, reading.bytes)
 }
 
 fn contents_of(file: Path) -> List<u8>? {

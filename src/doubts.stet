@@ -1,6 +1,7 @@
 // The commands that use the kept readings of doubtful blocks.
 import ./block_range { BlockRange }
 import ./capture { Capture }
+import ./home { Home }
 import ./ledger { Choice, Ledger }
 import ./readings { Readings, Source }
 import ./tape { Span }
@@ -64,9 +65,11 @@ pub fn choose(folder: Path, range: BlockRange?, wish: Wish) -> List<Text> {
   // No block is set until every one of them has passed its checks.
   claim before Capture.choose(_, _) {
     any blocks_to_set(_, _) returned blocks {
-      every block in blocks { check_settable(folder, _, block, wish) returned _ }
+      every block in blocks { check_settable(_, _, block, wish) returned _ }
     }
   }
+
+  claim before check_settable(checked, _, _, _) { checked.path == folder }
 
   var target = capture.open(folder)
   blocks = blocks_to_set(target.ledger, range)
@@ -75,9 +78,9 @@ pub fn choose(folder: Path, range: BlockRange?, wish: Wish) -> List<Text> {
   // A refusal has to come before any block is set, and the bytes of them all may not fit in memory.
   // So the readings are read once to check them, and again to use them.
   for at, block in blocks {
-    invariant every done in blocks[..at] { check_settable(folder, _, done, wish) returned _ }
+    invariant every done in blocks[..at] { check_settable(_, _, done, wish) returned _ }
 
-    check_settable(folder, target.ledger, block, wish)
+    check_settable(target.folder, target.ledger, block, wish)
   }
 
   capture.check_size_limit(folder, target.ledger.tape, 0)
@@ -105,12 +108,12 @@ fn blocks_to_set(state: Ledger, range: BlockRange?) -> List<Int> {
   })
 }
 
-fn check_settable(folder: Path, state: Ledger, block: Int, wish: Wish) {
+fn check_settable(folder: Home, state: Ledger, block: Int, wish: Wish) {
   claim if succeeds {
     any capture.check_replaceable(_, _, span) returned _ { span.first == block }
   }
 
-  found = capture.kept_readings(folder, state, block)
+  found = capture.kept_readings(folder.path, state, block)
   if wish is :numbered(_) { _ = choice_for(block, found, wish) }
   capture.check_replaceable(folder, state, Span { first: block, count: 1 })
 }

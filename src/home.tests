@@ -55,7 +55,7 @@ fn is_locked(folder: Path) -> Bool {
   false
 }
 
-const most_operations = 220
+const most_operations = 260
 
 test "whenever its name is given to another capture, a command changes only its own folder"
     with scenarios {

@@ -7,6 +7,7 @@ import server/wal
 import ./block_range { BlockRange }
 import ./capture
 import ./doubts { Wish }
+import ./home
 import ./reader { Reader }
 import ./report
 import ./session
@@ -34,6 +35,7 @@ claim never uses files except [
   exec.run_streaming,
   io.File.sync,
   capture.create,
+  home.open,
   capture.lock,
   capture.make_image,
   capture.replace_image_with_copy,
@@ -156,14 +158,16 @@ fn run(action: Action) -> u8 {
     :capture(folder, arguments, options) => {
       timeout = options.timeout else forever
       drive = Reader { program: options.reader.setting(), arguments, timeout }
-      return run_capture(folder.path(), drive, options)
+      return home.blaming_moves(folder.path(), () => run_capture(folder.path(), drive, options))
     }
     :plan(folder, options) =>
       Console.print(report.plan(capture.inspect(folder.path()), options.stretch))
     :report(folder) => print_report(folder.path())
     :compare(folder, options) => print_lines(doubts.compare(folder.path(), options.blocks))
-    :choose(folder, options) =>
-      print_lines(doubts.choose(folder.path(), options.blocks, options.use))
+    :choose(folder, options) => home.blaming_moves(
+      folder.path(),
+      () => print_lines(doubts.choose(folder.path(), options.blocks, options.use)),
+    )
   }
 
   0

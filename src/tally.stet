@@ -6,13 +6,14 @@
 // its size, so no crash can leave it short.
 import file_details
 import io
+import ./home { Home }
 
-pub fn create(folder: Path) {
-  io.remove("{folder}/tally")  // Saving over an earlier one would keep its permissions.
-  io.save("{folder}/tally", encode(0))
+pub fn create(folder: Home) {
+  folder.held.remove("tally")  // Saving over an earlier one would keep its permissions.
+  folder.held.save("tally", encode(0))
 }
 
-pub fn mode(folder: Path) -> Int { file_details.metadata_of(io.open("{folder}/tally")).mode }
+pub fn mode(folder: Home) -> Int { file_details.metadata_of(folder.held.open("tally")).mode }
 
 // Whether `create` would replace anything but a new tally, which an interrupted init may have left.
 pub fn is_taken(folder: Path) -> Bool {
@@ -30,9 +31,9 @@ pub fn read(folder: Path) -> Int? {
 pub type Tally { file: io.File }
 
 // Brings the tally up to date, and makes one for a capture that's from before there were tallies.
-pub fn open(folder: Path, count: Size) -> Tally {
-  if read(folder) is none { create(folder) }
-  opened = Tally { file: io.open_to_write("{folder}/tally") }
+pub fn open(folder: Home, count: Size) -> Tally {
+  if folder.held.stat(folder.resolve("tally"))?.size != encode(0).size { create(folder) }
+  opened = Tally { file: folder.open_to_write("tally") }
   opened.set(count)
   opened
 }
