@@ -9,3 +9,12 @@ check() {
     exit 1
   fi
 }
+
+eventually() {
+  for _ in $(seq 600); do
+    if "$@"; then return; fi
+    sleep 0.05
+  done
+  echo "never happened: $*"
+  exit 1
+}

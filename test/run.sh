@@ -4,15 +4,6 @@ set -eu
 . "$(dirname "$0")/helpers"
 dd_reader=$(cd "$(dirname "$0")/../readers" && pwd)/dd.sh
 
-eventually() {
-  for _ in $(seq 600); do
-    if "$@"; then return; fi
-    sleep 0.05
-  done
-  echo "never happened: $*"
-  exit 1
-}
-
 echo "a mistyped reader costs nothing, and a sound source is copied exactly"
 head -c 20480 /dev/urandom > source
 "$PROGRAM" init whole --blocks 40 --block-size 512
