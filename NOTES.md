@@ -30,6 +30,7 @@
 16. A run with `--blocks` never charges or asks for a block twice.
 17. A block's last attempt is never spent behind another block, where the reader might not reach it.
 18. A run never changes another capture's folder, even if its own folder's name comes to mean that one.
+19. Two readers never run at once for one capture. What a reader started counts as part of it.
 
 ## Other rules
 - Only the reader vouches for a block. Doubtful readings that agree don't confirm it, since a drive
@@ -61,6 +62,8 @@
 - No block is charged unless its bytes in the image are all zeros, or match one of its files in
   readings/ or its vote. Otherwise `capture` stops there, as it does if it may not write the image.
   An image is only resized if it's empty.
+- A reader that's killed by a signal has exited too, so what it started gets its 10 s. Being stopped
+  after those is no failure in itself: the attempt is judged by the reader's exit and the output.
 - A reader that times out or outlives the tool gets SIGTERM, and SIGKILL 10 s later. The folder
   stays locked until it's gone. `plan`, `report` and `compare` need no lock.
 - If a run ends while it's syncing the image, the next one first makes a fresh copy of the image,

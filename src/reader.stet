@@ -20,6 +20,10 @@ pub Broken is Shown {
 // How long a reader has to leave the drive in order, between SIGTERM and SIGKILL.
 const grace = 10s
 
+// How long the processes that a reader started may go on after it has exited. One such as tee may
+// still hold readings.
+const time_to_finish = 10s
+
 // Charges the span, reads it and saves whatever that gave, even if the reader then broke.
 pub fn Reader.attempt(self, edit target: Capture, span: Span) {
   claim after Reader.read(_, _, _) returned _ { Capture.save called }
@@ -83,7 +87,7 @@ fn Reader.read(self, edit target: Capture, span: Span) -> LogLine? {
 
   options = exec.Start {
     error: :inherit,
-    group: :tree(0s),
+    group: :tree(time_to_finish),
     extra_fds: [lock.id()],
     parent_death_signal: :term,
     ends_group: :after(grace),
