@@ -166,6 +166,33 @@ test "the fresh copy of the image has the whole of a run that's copied in pieces
   expect_recovered("x...??.", block_size)
 }
 
+test "recovery keeps a missing block that was mended by hand" {
+  capture_until_sync_fails("...x.", 4)
+  io.open_to_write("t/image").write_at(12, "mine")
+  expect open("t").ledger.map.blocks[3] == Block { attempts: 1, state: :failed }
+  expect Fs.files["t/image"][12..16] == "mine"
+}
+
+test "recovery keeps the blocks that a map from a backup doesn't know, and none is charged" {
+  var target = opened()
+  target.charge(Span { first: 0, count: 1 })
+  target.deliver([Reading { block: 0, verdict: :good, bytes: "ab".bytes }])
+  target.record(:syncing)
+  _ = take target
+  (map, count) = (io.read("t/map.0"), io.read("t/tally"))
+
+  var finished = open("t")
+  finished.read_middle(:good, "cd")
+  _ = take finished
+  io.save("t/map.0", map)
+  io.save("t/tally", count)
+
+  var restored = open("t")
+  expect Fs.files["t/image"] == "abcd\0\0"
+  expect restored.charge(Span { first: 1, count: 2 }) fails Unaccounted { block: 1 }
+  expect inspect("t").map.blocks[1] == Block {}
+}
+
 test "a copy that doesn't fit doesn't leave the disk full" {
   capture_until_sync_fails("xxxxxxx.", 1 << 20)
   Fs.free_bytes = 4 << 20
