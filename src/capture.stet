@@ -322,14 +322,7 @@ fn replace_image_with_copy(folder: Home, state: Ledger) {
       and into is none
       and to == image_name
       and (every block in 0..state.map.blocks.size {
-        if state.map.blocks[block].state is :confirmed | :doubtful {
-          is_copied(
-            block,
-            state.tape.block_size,
-            folder.held.name_of(to),
-            folder.held.name_of(from),
-          )
-        }
+        is_copied(block, state.tape.block_size, folder.held.name_of(to), folder.held.name_of(from))
       })
       and after io.File.write_at(_, _, _) returned _ { is_synced(folder.held.name_of(from)) }
   }

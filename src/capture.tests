@@ -193,6 +193,29 @@ test "recovery keeps the blocks that a map from a backup doesn't know, and none 
   expect inspect("t").map.blocks[1] == Block {}
 }
 
+type SmallSize = Int where 1 <= it <= 5000
+
+test "whatever the image holds, recovery changes only the block that was waiting" (
+  blocks: [Verdict; 5],
+  block_size: SmallSize,
+  edits: List<(u16, u8)>,
+) {
+  capture_until_sync_fails(
+    blocks.map(verdict => [".", "?", "x"][Int(verdict)]).join("") + ".",
+    block_size,
+  )
+  waiting = reading_of("......", 5, block_size)
+  image = io.open_to_write("t/image")
+  for (at, byte) in edits { image.write_at(Int(at) % (6 * block_size), [byte]) }
+
+  expected = concat([image.read_all()[..5 * block_size], waiting.bytes])
+  map = inspect("t").map
+  expect open("t").ledger.map.blocks[..5] == map.blocks[..5]
+  Disk.restart(0)
+  is_intact = Fs.files["t/image"] == expected
+  expect is_intact
+}
+
 test "a copy that doesn't fit doesn't leave the disk full" {
   capture_until_sync_fails("xxxxxxx.", 1 << 20)
   Fs.free_bytes = 4 << 20
