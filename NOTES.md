@@ -31,6 +31,7 @@
 17. A block's last attempt is never spent behind another block, where the reader might not reach it.
 18. A run never changes another capture's folder, even if its own folder's name comes to mean that one.
 19. Two readers never run at once for one capture. What a reader started counts as part of it.
+20. Recovery changes no block of the image but those that were waiting to be saved.
 
 ## Other rules
 - Only the reader vouches for a block. Doubtful readings that agree don't confirm it, since a drive
@@ -67,7 +68,7 @@
 - A reader that times out or outlives the tool gets SIGTERM, and SIGKILL 10 s later. The folder
   stays locked until it's gone. `plan`, `report` and `compare` need no lock.
 - If a run ends while it's syncing the image, the next one first makes a fresh copy of the image,
-  and needs disk space for that.
+  and needs disk space for that. Each 4096-byte page of zeros is a hole in the copy.
 - `init` refuses a folder that already has a map, or anything named image, image.new, readings, votes
   or tally, apart from a tally of 0. A lone map.0 or map.1 counts as a map, unless it's empty.
 - If such a folder has no record to read, the other commands call it an unfinished copy,

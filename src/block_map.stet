@@ -126,7 +126,7 @@ pub fn BlockMap.note(edit self, block: Int, verdict: Verdict) {
     @is_confirmed(at) == ((old self).is_confirmed(at) or (at == block and verdict is :good))
   }
 
-  // Recovery's copy leaves out the missing blocks, so one that has bytes mustn't count as missing.
+  // A block that has given bytes doesn't count as missing.
   claim verdict is :bad or @blocks[block].state is :doubtful | :confirmed
 
   @blocks[block].state = state_after(@blocks[block].state, verdict)

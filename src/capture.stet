@@ -321,9 +321,7 @@ fn replace_image_with_copy(folder: Home, state: Ledger) {
     within.name == folder.held.name
       and into is none
       and to == image_name
-      and (every block in 0..state.map.blocks.size {
-        is_copied(block, state.tape.block_size, folder.held.name_of(to), folder.held.name_of(from))
-      })
+      and is_copied(folder.held.name_of(to), folder.held.name_of(from), state.tape.size())
       and after io.File.write_at(_, _, _) returned _ { is_synced(folder.held.name_of(from)) }
   }
 
@@ -344,24 +342,7 @@ fn replace_image_with_copy(folder: Home, state: Ledger) {
   folder.held.remove(copy_name)
   fresh = folder.held.create_new(copy_name, replacing: folder.resolve(image_name))
   fresh.resize(state.tape.size())
-
-  var first = 0
-  runs = state.map.runs()
-  for index, run in runs {
-    invariant first == block_map.spread(runs[..index]).size
-    invariant every block in 0..first {
-      if state.map.blocks[block].state is :confirmed | :doubtful {
-        is_copied(block, state.tape.block_size, original.name, fresh.name)
-      }
-    }
-
-    if run.block.state is :confirmed | :doubtful {
-      copy_blocks(original, fresh, Span { first, count: run.count }, state.tape.block_size)
-    }
-
-    first += run.count
-  }
-
+  copy_sparsely(original, fresh, state.tape.size())
   fresh.sync()
   fresh.close()
   folder.held.rename(copy_name, image_name)
@@ -378,12 +359,9 @@ fn discard_copy(folder: Home) {
   as_cleanup(() => folder.held.remove(copy_name)) catch e { Log.line("couldn't remove {e}") }
 }
 
-spec fn is_copied(block: Int, block_size: Int, from: Str, to: Str) -> Bool {
-  any copy_blocks(source, target, span, size) returned _ {
-    source.name == from
-      and target.name == to
-      and size == block_size
-      and span.first <= block < span.first + span.count
+spec fn is_copied(from: Str, to: Str, size: Int) -> Bool {
+  any copy_sparsely(source, target, copied) returned _ {
+    source.name == from and target.name == to and copied == size
   }
 }
 
@@ -391,29 +369,70 @@ spec fn is_synced(name: Str) -> Bool {
   any io.File.sync(file) returned _ { file.name == name }
 }
 
-fn copy_blocks(source: io.File, target: io.File, span: Span, block_size: BlockSize) {
+// The map can't say which blocks have bytes, since it may be from a backup, and the user may have
+// mended some. So this reads them all. The target has to begin as zeros.
+fn copy_sparsely(source: io.File, target: io.File, size: Size) {
   // Each piece is written where it was read from.
-  claim before io.File.write_at(file, at, piece) {
+  claim before write_sparsely(file, at, piece) {
     file.name == target.name and any io.File.read_exact(from, offset, _) returned got {
       from.name == source.name and offset == at and got == some(piece)
     }
   }
 
-  // No byte of any block is left out.
+  claim never uses files except [files.read, write_sparsely]
+
+  // No byte is left out.
   claim if succeeds {
-    every byte in span.first * block_size..(span.first + span.count) * block_size {
-      is_written(byte)
+    every byte in 0..size {
+      any write_sparsely(_, at, piece) returned _ { at <= byte < at + piece.size }
     }
   }
 
-  start = span.first * block_size
-  end = span.end() * block_size
-  var at = start
-  while at < end {
-    piece = source.read_exact(at, min(batch_bytes, end - at)) else fail Refusal.image_changed
-    target.write_at(at, piece)
+  var at = 0
+  while at < size {
+    piece = source.read_exact(at, min(batch_bytes, size - at)) else fail Refusal.image_changed
+    write_sparsely(target, at, piece)
     at += piece.size
   }
+}
+
+const blank_page = [u8(0); 4096]
+
+// Leaves a hole for each page of zeros.
+fn write_sparsely(target: io.File, at: Size, piece: [u8]) {
+  // Each write is a part of the piece, in its own place.
+  claim before io.File.write_at(file, offset, part) {
+    file.name == target.name
+      and at <= offset <= at + piece.size - part.size
+      and part == piece[offset - at..offset - at + part.size]
+  }
+
+  // Only zeros are left out.
+  claim if succeeds {
+    every index, byte in piece { byte == 0 or is_written(at + index) }
+  }
+
+  var start = 0
+  while start < piece.size {
+    invariant every index, byte in piece { index >= start or byte == 0 or is_written(at + index) }
+
+    var end = start
+    while end < piece.size and not begins_blank(piece[end..]) {
+      end = min(end + blank_page.size, piece.size)
+    }
+
+    prove every index in end..min(end + blank_page.size, piece.size) { piece[index] == 0 }
+    if end > start { target.write_at(at + start, piece[start..end]) }
+    start = end + blank_page.size
+  }
+}
+
+fn begins_blank(rest: [u8]) -> Bool {
+  claim if result {
+    every index in 0..min(rest.size, blank_page.size) { rest[index] == 0 }
+  }
+
+  blank_page.starts_with(rest.first_items(blank_page.size))
 }
 
 spec fn is_written(byte: Int) -> Bool {

@@ -216,6 +216,21 @@ test "whatever the image holds, recovery changes only the block that was waiting
   expect is_intact
 }
 
+test "the copy writes just the pages that aren't all zeros" (marks: [u16?; 6]) {
+  var original = List.filled(6 * 4096, u8(0))
+  for page, mark in marks {
+    if mark is some(at) { original[page * 4096 + Int(at) % 4096] = 1 }
+  }
+
+  Fs.files["original"] = original
+  fresh = io.open_to_write("fresh")
+  fresh.resize(original.size)
+  copy_sparsely(io.open("original"), fresh, original.size)
+  expect Fs.files["fresh"] == original
+  expect Disk.write_at.calls.sum(call => call.args.data.size)
+    == 4096 * marks.count(mark => mark is not none)
+}
+
 test "a copy that doesn't fit doesn't leave the disk full" {
   capture_until_sync_fails("xxxxxxx.", 1 << 20)
   Fs.free_bytes = 4 << 20
