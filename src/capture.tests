@@ -469,16 +469,46 @@ test "a tally that can't be written doesn't waste the attempt" {
   expect inspect("t").map.blocks[1].attempts == 3
 }
 
-test "a capture that was set up before there were tallies goes on, and gets one" {
+fn create_before_tallies() {
   // This is the record that init wrote then, for 12 blocks of 4 bytes.
   first = codec.from_hex("c22ea1837a052d7aceb704040ca1026e5645e482731bc74a00c0b0b40c") else []
   var journal = wal.open_blocking("t", journal_name, _ => true)
   journal.append(first)
-  _ = take journal
+}
 
+test "a capture that was set up before there were tallies goes on, and gets one" {
+  create_before_tallies()
   var target = open("t")
   target.read_middle(:good, "abcd")
   expect inspect("t").map.is_confirmed(1) and tally.read("t") == 4
+}
+
+// Stands for a run of a version from before tallies, which compacts the map unless it refuses it.
+fn run_before_tallies() {
+  var state: Ledger? = none
+  var journal = wal.open_blocking("t", journal_name, encoded => {
+    record = bytes.try_decode<Record>(encoded)
+    record is some(:snapshot(_, _) | :charged(_) | :delivered(_) | :syncing | :saved)
+      and replay(edit state, encoded)
+  }) catch e {
+    expect e.cause is :damaged
+    return
+  }
+
+  found = state else panic("the map is empty")
+  journal.set_checkpoint_size(1)
+  for _ in 0..10 { journal.append(bytes.encode(Record.saved)) }
+  journal.checkpoint_if_due(put => put(bytes.encode(Record.snapshot(found.tape, found.map.runs()))))
+}
+
+test "a version from before tallies can't make a whole capture look unfinished" {
+  create_before_tallies()
+  var target = open("t")
+  target.read_middle(:good, "abcd")
+  _ = take target
+
+  run_before_tallies()
+  expect inspect("t").map.is_confirmed(1)
 }
 
 fn mode_of(name: Str) -> Int? { file_details.metadata("t/{name}", true)?.mode }
