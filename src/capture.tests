@@ -511,6 +511,29 @@ test "a version from before tallies can't make a whole capture look unfinished" 
   expect inspect("t").map.is_confirmed(1)
 }
 
+test "whatever stops this version, and whichever runs next, only a map that's cut is refused" {
+  create_before_tallies()
+
+  // The old version left a charge, so there's something to count.
+  io.save("t/image", "\0".repeat(12 * 4))
+  var journal = wal.open_blocking("t", journal_name, _ => true)
+  journal.append(bytes.encode(Record.charged(Span { first: 0, count: 1 })))
+  _ = take journal
+
+  with_each_fault(() => { _ = open("t") })
+  for _ in 0..2 {
+    if each(true, false) { run_before_tallies() } else { _ = open("t") }
+    expect inspect("t").map.blocks[0].attempts == 1
+  }
+
+  var target = open("t")
+  cut = [0, 1].map(number => io.read(map_path("t", number)))
+  target.charge(Span { first: 1, count: 1 })
+  _ = take target
+  for number, contents in cut { io.save(map_path("t", number), contents) }
+  expect open("t") fails Refusal.cut_short
+}
+
 fn mode_of(name: Str) -> Int? { file_details.metadata("t/{name}", true)?.mode }
 
 test "whatever stopped an earlier init, each file gets the mode that the umask gives" {
