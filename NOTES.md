@@ -77,7 +77,7 @@
   is missing or has the wrong size, and change nothing. One that's just illegible counts as 0, until
   `capture` or `choose` mends it.
 - A capture that was set up before there were tallies gets one at its next `capture` or `choose`.
-  Its loss is only noticed once the journal has been compacted.
+  From then on its loss is noticed, and versions that have no `choose` refuse the folder.
 - If a doubtful reading's name in readings/ is taken by other bytes, `capture` stops until that file
   is moved aside. The reading waits in the journal.
 - If its folder's name comes to mean something else, `capture` or `choose` exits with 1 and says

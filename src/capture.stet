@@ -256,14 +256,14 @@ pub fn open(path: Path) -> Capture {
   // An image whose sync may have failed is never written again.
   claim before Capture.save(opened) {
     if opened.ledger.is_syncing {
-      any replace_image_with_copy(copied, state) returned _ {
-        copied.path == path and state == opened.ledger
+      any replace_image_with_copy(copied, shape) returned _ {
+        copied.path == path and shape == opened.ledger.tape
       }
     }
   }
 
   // The tally is never ahead of what the journal has on the disk.
-  claim before tally.open(_, _) { wal.BlockingLog.is_ok returned true }
+  claim before Tally.set(_, _) { wal.BlockingLog.is_ok returned true }
 
   claim if succeeds { result.ledger.is_settled() and result.folder.path == path }
 
@@ -291,7 +291,7 @@ fn recover(take folder: Home, take held: io.Lock) -> Capture {
 
   if not has_begun(found) { make_image(folder, found.tape) }
   if found.is_syncing {
-    replace_image_with_copy(folder, found) catch e {
+    replace_image_with_copy(folder, found.tape) catch e {
       discard_copy(folder)
       fail e
     }
@@ -300,10 +300,22 @@ fn recover(take folder: Home, take held: io.Lock) -> Capture {
   // A snapshot looks at every block, so a long tape has them less often.
   journal.set_checkpoint_size(max(batch_bytes, found.tape.blocks))
 
-  counter = tally.open(folder, found.record_count)
+  counter = tally.open(folder)
   var opened = Capture { folder, journal, tally: counter, lock: held, ledger: found }
+  opened.update_tally()
   opened.save()
   opened
+}
+
+// A version from before tallies would drop the count when it compacts the map, and so leave the
+// tally ahead. Such a version refuses a map that has a choice, so a choice of no blocks keeps it
+// out.
+fn Capture.update_tally(edit self) {
+  claim before Capture.record(_, record) { record is :chosen(choices) and choices.is_empty() }
+  claim never uses files except [Capture.record, Tally.set]
+
+  if not @ledger.has_tally { @record(:chosen([])) }
+  @tally.set(@ledger.record_count)
 }
 
 fn make_image(folder: Home, shape: Tape) {
@@ -315,13 +327,13 @@ fn make_image(folder: Home, shape: Tape) {
 
 // After a failed sync, the holes that were being filled may never reach the disk, even if they're
 // written and synced again. Only a new file is safe.
-fn replace_image_with_copy(folder: Home, state: Ledger) {
+fn replace_image_with_copy(folder: Home, shape: Tape) {
   // Only a whole copy takes the image's place, and only once it has been synced.
   claim before io.Folder.rename(within, from, to, _, into) {
     within.name == folder.held.name
       and into is none
       and to == image_name
-      and is_copied(folder.held.name_of(to), folder.held.name_of(from), state.tape.size())
+      and is_copied(folder.held.name_of(to), folder.held.name_of(from), shape.size())
       and after io.File.write_at(_, _, _) returned _ { is_synced(folder.held.name_of(from)) }
   }
 
@@ -330,7 +342,7 @@ fn replace_image_with_copy(folder: Home, state: Ledger) {
   // The original isn't touched.
   claim before io.File.write_at(file, _, _) { file.name == folder.held.name_of(copy_name) }
   claim before io.File.resize(file, size) {
-    file.name == folder.held.name_of(copy_name) and size == state.tape.size()
+    file.name == folder.held.name_of(copy_name) and size == shape.size()
   }
 
   claim before io.Folder.remove(within, name, _) {
@@ -341,8 +353,8 @@ fn replace_image_with_copy(folder: Home, state: Ledger) {
   original = folder.open_to_write(image_name, create: false)
   folder.held.remove(copy_name)
   fresh = folder.held.create_new(copy_name, replacing: folder.resolve(image_name))
-  fresh.resize(state.tape.size())
-  copy_sparsely(original, fresh, state.tape.size())
+  fresh.resize(shape.size())
+  copy_sparsely(original, fresh, shape.size())
   fresh.sync()
   fresh.close()
   folder.held.rename(copy_name, image_name)

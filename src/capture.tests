@@ -480,7 +480,7 @@ test "a capture that was set up before there were tallies goes on, and gets one"
   create_before_tallies()
   var target = open("t")
   target.read_middle(:good, "abcd")
-  expect inspect("t").map.is_confirmed(1) and tally.read("t") == 4
+  expect inspect("t").map.is_confirmed(1) and tally.read("t") == 5
 }
 
 // Stands for a run of a version from before tallies, which compacts the map unless it refuses it.

@@ -185,6 +185,7 @@ pub fn Ledger.apply(edit self, record: Record) -> Bool {
       true
     }
     :chosen(choices) => {
+      @has_tally = true  // Every version that records a choice makes a tally first.
       for at, choice in choices {
         invariant every earlier in choices[..at] {
           stands(earlier, @choices)

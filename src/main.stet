@@ -28,6 +28,7 @@ claim never uses capture.Capture.record except [
   capture.Capture.deliver,
   capture.Capture.choose,
   capture.Capture.save,
+  capture.Capture.update_tally,
 ]
 
 claim never uses files except [
@@ -43,6 +44,7 @@ claim never uses files except [
   capture.check_replaceable,
   capture.write_unsaved,
   capture.Capture.record,
+  capture.Capture.update_tally,
   wal.open_blocking,
   wal.BlockingLog.checkpoint_if_due,
   tally.open,

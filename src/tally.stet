@@ -30,12 +30,10 @@ pub fn read(folder: Path) -> Int? {
 
 pub type Tally { file: io.File }
 
-// Brings the tally up to date, and makes one for a capture that's from before there were tallies.
-pub fn open(folder: Home, count: Size) -> Tally {
+// Makes one for a capture that's from before there were tallies.
+pub fn open(folder: Home) -> Tally {
   if folder.held.stat(folder.resolve("tally"))?.size != encode(0).size { create(folder) }
-  opened = Tally { file: folder.open_to_write("tally") }
-  opened.set(count)
-  opened
+  Tally { file: folder.open_to_write("tally") }
 }
 
 // Falling behind is safe, so a failure mustn't waste the attempt that has just been paid for.
