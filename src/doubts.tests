@@ -91,6 +91,33 @@ test "a malformed or backward range exits with 2, and one off the tape with 1" w
   })
 }
 
+test "in every command, an option that's given twice is named, and nothing changes" with scenarios {
+  with_reel(() => {
+    files = all_files()
+    for (command, option, first, second) in [
+      ("init u --block-size 4", "--blocks", "4", "5"),
+      ("init u --blocks 4", "--block-size", "4", "5"),
+      ("init u --blocks 4 --block-size 4", "--allowance", "2", "3"),
+      ("capture t x x x x", "--reader", "drive", "other"),
+      ("capture t --reader drive x x x x", "--blocks", "2", "3"),
+      ("capture t --reader drive x x x x", "--stretch", "2", "3"),
+      ("capture t --reader drive x x x x", "--passes", "2", "3"),
+      ("capture t --reader drive x x x x", "--timeout", "2s", "3s"),
+      ("plan t", "--stretch", "2", "3"),
+      ("compare t", "--blocks", "1", "2"),
+      ("choose t --use vote", "--blocks", "1", "2"),
+      ("choose t", "--use", "vote", "2"),
+    ] {
+      for again in ["{option} {first}", "{option} {second}", "{option}={second}"] {
+        result = run_command("{command} {option} {first} {again}")
+        expect result.exit_code == 2 and result.stdout == "" and result.stderr.contains(option)
+      }
+    }
+
+    expect all_files() == files
+  })
+}
+
 test "a deleted reading is left out, and other bytes are called something else" with scenarios {
   with_reel(() => {
     write_file("t/image", "AAAA{each("AyCD", "ABCD", "\0\0\0\0")}EEEE\0\0\0\0")

@@ -74,8 +74,15 @@ test "init is advised for a folder that only has the user's own files" with scen
 
 test "numbers that are out of range are refused" with scenarios {
   with_tool(() => {
-    option = each("blocks 0", "blocks 4294967297", "block-size 0", "allowance 0", "allowance 256")
-    expect run_command("{init} --{option}").exit_code == 2
+    options = each(
+      "--blocks 0 --block-size 4",
+      "--blocks 4294967297 --block-size 4",
+      "--blocks 8 --block-size 0",
+      "--blocks 8 --block-size 4 --allowance 0",
+      "--blocks 8 --block-size 4 --allowance 256",
+    )
+
+    expect run_command("init t {options}").exit_code == 2
   })
 }
 
