@@ -92,6 +92,8 @@
   Neither a later reading nor a deleted one changes those bytes, or the attempts that its line names.
 - If a reading that was chosen by number is deleted, its block `holds something else`. The image may
   then have the only copy, so `capture` and `choose` stop there, as for a deleted latest reading.
+- In every command, an option that's given twice, even with one value, is named and exits with 2,
+  and nothing changes. The reader's arguments, after `--`, pass as they are.
 - A number in `--blocks` or `--use` is just digits. However large it is, it isn't malformed.
 - A vote isn't chosen unless its file in votes/ may be written.
 - When `compare` or `choose` refuses a block, it prints no line for any.

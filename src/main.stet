@@ -176,6 +176,6 @@ fn run(action: Action) -> u8 {
 }
 
 fn main() -> u8 {
-  action = cli.read<Action>("tapesave") catch e { return cli.report(e) }
+  action = cli.read<Action>("tapesave", reject_repeats: true) catch e { return cli.report(e) }
   run(action) catch e { io.report(1, "tapesave: {e}") }
 }
