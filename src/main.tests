@@ -86,6 +86,15 @@ test "numbers that are out of range are refused" with scenarios {
   })
 }
 
+test "a backward range exits with 2, however large its numbers are" with scenarios {
+  with_tool(() => {
+    command = each("capture t --reader true", "compare t", "choose t --use vote")
+    range = "99999999999999999999999-88888888888888888888888"
+    _ = run_command(init)
+    expect run_command("{command} --blocks {range}").exit_code == 2
+  })
+}
+
 test "whatever fails, init is done whole or not at all" with scenarios {
   with_tool(() => check_all_or_nothing(init, reads: ["report t"]))
 }
