@@ -94,7 +94,8 @@
   then have the only copy, so `capture` and `choose` stop there, as for a deleted latest reading.
 - In every command, an option that's given twice, even with one value, is named and exits with 2,
   and nothing changes. The reader's arguments, after `--`, pass as they are.
-- A number in `--blocks` or `--use` is just digits. However large it is, it isn't malformed.
+- A number in `--blocks` or `--use` is just digits. However large it is, it isn't malformed, and a
+  backward range still exits with 2.
 - A vote isn't chosen unless its file in votes/ may be written.
 - When `compare` or `choose` refuses a block, it prints no line for any.
 - If a crash or a failing disk stops `choose`, the choices that had reached the journal are finished

@@ -12,10 +12,15 @@ pub BlockRange is FromText {
   misfit = "must be a block or a range of them, such as 8 or 8-12"
 
   fn read(text: Str) -> BlockRange? {
-    (start, end) = text.cut('-')
+    (start, rest) = text.cut('-')
+    end = rest else start
     first = try start.bytes.parse_size_clamped()
-    last = try (end else start).bytes.parse_size_clamped()
-    if first <= last { BlockRange { first, last } } else { none }
+    last = try end.bytes.parse_size_clamped()
+
+    // Huge numbers are all clamped to one value, so only their digits give their order.
+    width = max(start.size, end.size)
+    if start.pad_start(width, '0') > end.pad_start(width, '0') { return none }
+    BlockRange { first, last }
   }
 }
 
