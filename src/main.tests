@@ -86,6 +86,13 @@ test "numbers that are out of range are refused" with scenarios {
   })
 }
 
+test "an allowance that's too large isn't told that 0 would do" with scenarios {
+  with_tool(() => {
+    expect run_command("init t --blocks 8 --block-size 4 --allowance 256").stderr
+      == "tapesave: --allowance must be 1 to 255 (see --help)\n"
+  })
+}
+
 test "a backward range exits with 2, however large its numbers are" with scenarios {
   with_tool(() => {
     command = each("capture t --reader true", "compare t", "choose t --use vote")
