@@ -93,6 +93,24 @@ test "an allowance that's too large isn't told that 0 would do" with scenarios {
   })
 }
 
+test "each number that a refusal offers is accepted" with scenarios {
+  with_tool(() => {
+    command = each(
+      "init t --block-size 4 --blocks",
+      "init t --blocks 8 --block-size",
+      "init t --blocks 8 --block-size 4 --allowance",
+      "capture t --reader true --stretch",
+      "capture t --reader true --passes",
+      "plan t --stretch",
+    )
+
+    refusal = run_command("{command}={each(-1, 0, 256, 1 << 33)}")
+    for offered in refusal.stderr.words().filter_map(word => word.to_int()) {
+      expect run_command("{command}={offered}").exit_code != 2
+    }
+  })
+}
+
 test "a backward range exits with 2, however large its numbers are" with scenarios {
   with_tool(() => {
     command = each("capture t --reader true", "compare t", "choose t --use vote")
