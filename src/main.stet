@@ -12,7 +12,7 @@ import ./reader { Reader }
 import ./report
 import ./session
 import ./tally
-import ./tape { Allowance, BlockCount, BlockSize, Tape }
+import ./tape { BlockCount, BlockSize, Tape }
 import ./votes
 
 // The reader is started once for each attempt, and only after its span has been charged.
@@ -87,9 +87,9 @@ type Action =
   | choose(folder: cli.File, ChooseOptions)  // set what the image holds for doubtful blocks
 
 data InitOptions {
-  blocks: BlockCount,        // how many blocks the tape has
-  block_size: BlockSize,     // how many bytes each block has
-  allowance: Allowance = 4,  // how many attempts a block may ever be charged
+  blocks: BlockCount,           // how many blocks the tape has
+  block_size: BlockSize,        // how many bytes each block has
+  allowance: AttemptCount = 4,  // how many attempts a block may ever be charged
 }
 
 data CaptureOptions {
@@ -113,6 +113,8 @@ data ChooseOptions {
   blocks: BlockRange?,  // only these blocks, such as 8 or 8-12, even if they were chosen by number
 }
 
+// This is tape.Allowance's range. For a u8, cli's refusal would offer 0.
+type AttemptCount = Int where 1 <= it <= 255
 type PassCount = Int where it >= 0
 type Timeout = Duration where it > 0s
 
@@ -155,7 +157,7 @@ fn run(action: Action) -> u8 {
   match action {
     :init(folder, options) => {
       InitOptions { blocks, block_size, allowance } = options
-      capture.create(folder.path(), Tape { blocks, block_size, allowance })
+      capture.create(folder.path(), Tape { blocks, block_size, allowance: u8(allowance) })
     }
     :capture(folder, arguments, options) => {
       timeout = options.timeout else forever
