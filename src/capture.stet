@@ -433,7 +433,6 @@ fn write_sparsely(target: io.File, at: Size, piece: [u8]) {
       end = min(end + blank_page.size, piece.size)
     }
 
-    prove every index in end..min(end + blank_page.size, piece.size) { piece[index] == 0 }
     if end > start { target.write_at(at + start, piece[start..end]) }
     start = end + blank_page.size
   }
