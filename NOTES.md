@@ -1,11 +1,10 @@
 # Notes
 
 ## Open questions
-- **May `capture --blocks` spend a block's last attempt behind another block?** The ticket asks for
-  "as many blocks as it can" at a time, and accepts that unreached blocks stay charged. But it doesn't
-  withdraw README.md's promise that a last attempt is never spent that way, and without that promise
-  a block could run out of allowance having never been read. For now it holds (rule 17). The cost is
-  a start of the reader for each block that's on its last attempt.
+- **Is the one gap in rule 18 acceptable?** Stet's journal can only be opened by its folder's name, so
+  a rename in the moment that a command opens it can still reach the other folder's map (see
+  README.md, "Where the rules stop"). Closing that would take a journal of our own. For now the name
+  is checked just before and after.
 
 ## Rules that must always hold
 1. The tape never moves for an attempt that isn't on record, even if the power fails.
@@ -29,7 +28,8 @@
 15. A run with `--blocks` never charges or asks for a block outside the range.
 16. A run with `--blocks` never charges or asks for a block twice.
 17. A block's last attempt is never spent behind another block, where the reader might not reach it.
-18. A run never changes another capture's folder, even if its own folder's name comes to mean that one.
+    That holds with `--blocks` too.
+18. A run never changes another capture's folder, even one that has taken its own folder's name.
 19. Two readers never run at once for one capture. What a reader started counts as part of it.
 20. Recovery changes no block of the image but those that were waiting to be saved.
 
@@ -92,8 +92,8 @@
   Neither a later reading nor a deleted one changes those bytes, or the attempts that its line names.
 - If a reading that was chosen by number is deleted, its block `holds something else`. The image may
   then have the only copy, so `capture` and `choose` stop there, as for a deleted latest reading.
-- In every command, an option that's given twice, even with one value, is named and exits with 2,
-  and nothing changes. The reader's arguments, after `--`, pass as they are.
+- An option that's given twice is named and refused even if its values agree, and nothing changes.
+  The reader's arguments, after `--`, pass as they are.
 - A number in `--blocks` or `--use` is just digits. However large it is, it isn't malformed, and a
   backward range still exits with 2.
 - A vote isn't chosen unless its file in votes/ may be written.

@@ -1,4 +1,6 @@
 # Reviews
+Each review describes the commit that it names. The three bugs below have since been fixed, as have
+recovery's blanking of blocks and the repeated `--blocks`. NOTES.md has today's rules.
 
 ## 2027-01-08, at 687cae4
 
