@@ -1,19 +1,14 @@
 # Notes
 
-## Open questions
-- **Is the one gap in rule 18 acceptable?** Stet's journal can only be opened by its folder's name, so
-  a rename in the moment that a command opens it can still reach the other folder's map (see
-  README.md, "Where the rules stop"). Closing that would take a journal of our own. For now the name
-  is checked just before and after.
-
 ## Rules that must always hold
 1. The tape never moves for an attempt that isn't on record, even if the power fails.
 2. No block is asked for more often than its allowance.
 3. No attempt is spent on a block that's already saved.
-4. A block that's reported as confirmed has its bytes safely in the image.
-5. Nothing replaces a confirmed block, least of all a doubtful reading.
-6. Readings that conflict are all kept.
-7. The tool doesn't give up on a block that has allowance left.
+4. A block that's reported as confirmed has its bytes safely in the image, and nothing replaces
+   them, least of all a doubtful reading.
+5. Readings that conflict are all kept, and readings/ only gets what the reader gave.
+6. The tool doesn't give up on a block that has allowance left.
+7. A block's last attempt is never spent behind another block, where the reader might not reach it.
 8. No charge is ever refunded, even if the reader never reached the block, or didn't start.
 9. An attempt that's refused for the reader's first line, or for a limit on file size, isn't
    charged and doesn't move the tape.
@@ -22,16 +17,14 @@
     doubtful.
 12. Once `choose` has succeeded, each block keeps its choice, through crashes and later captures,
     until another choice or a good reading replaces it.
-13. If `choose` is interrupted, even by a power cut, the next `capture` or `choose` recovers unaided,
-    and leaves each block wholly as it was or wholly as chosen.
-14. readings/ only gets what the reader gave.
-15. A run with `--blocks` never charges or asks for a block outside the range.
-16. A run with `--blocks` never charges or asks for a block twice.
-17. A block's last attempt is never spent behind another block, where the reader might not reach it.
-    That holds with `--blocks` too.
-18. A run never changes another capture's folder, even one that has taken its own folder's name.
-19. Two readers never run at once for one capture. What a reader started counts as part of it.
-20. Recovery changes no block of the image but those that were waiting to be saved.
+13. After an interruption, even a power cut, the next `capture` or `choose` recovers unaided. It
+    changes no block of the image but those that were waiting to be saved, and leaves each block of
+    an interrupted `choose` wholly as it was or wholly as chosen.
+14. A run with `--blocks` never charges or asks for a block outside the range, or for a block twice.
+15. A run never changes another capture's folder, even one that has taken its own folder's name. The
+    one exception is the map of a folder that takes the name just as a command opens the journal,
+    which can only be opened by name.
+16. Two readers never run at once for one capture. What a reader started counts as part of it.
 
 ## Other rules
 - Only the reader vouches for a block. Doubtful readings that agree don't confirm it, since a drive
