@@ -1,46 +1,12 @@
 // These tests run the real main on a simulated machine.
-import io
-import tasks
 import server/scenarios {
   CommandResult, check_concurrent, main_host, power_loss, read_file, remove_file, run_command,
   start_command, wait, write_file,
 }
-import ./main
+import ./fake_drive { Drive, FakeDrive }
+import ./machine { all_files, capture_pass, expect_refused, with_doubts }
 
-// Its arguments begin with a word for each block: x is bad, z hangs, ?ABCD is doubtful and ABCD is
-// good.
-fn reader() -> u8 {
-  args = Env.args()
-  numbers = args.last_items(3).filter_map(arg => arg.to_int())
-  for block in numbers[0]..numbers[0] + numbers[1] {
-    word = args[block]
-    if word == "z" { _ = tasks.sleep(24h) }
-    answer = match word.strip_prefix("?") {
-      some(contents) => "doubtful {block}\n{contents}end\n"
-      none => if word == "x" { "bad {block}\n" } else { "good {block}\n{word}end\n" }
-    }
-
-    io.write_stdout(answer) catch _ { return 1 }
-  }
-
-  0
-}
-
-fn capture_pass(words: Str) -> CommandResult {
-  run_command("capture t --passes 1 --reader drive {words}")
-}
-
-// Block 0 is confirmed, 1 and 2 are doubtful and 3 is missing. Those three have one attempt left.
-fn with_reel(scene: fn()) {
-  scenarios.run(main.main, autostart: false, other_programs: _ => reader(), () => {
-    expect run_command("init t --blocks 4 --block-size 4").exit_code == 0
-    _ = capture_pass("AAAA ?xBCD x x")
-    _ = capture_pass("x ?AyCD ?EEEE x")
-    expect capture_pass("x ?ABCz ?EEEE x").stdout
-      == "1 confirmed, 2 doubtful, 1 missing (0 out of allowance)\n"
-    scene()
-  })
-}
+with Drive = FakeDrive {}
 
 fn line_1(holds: Str) -> Text { "1: readings 1 2 3; differ at 0-1,3; holds {holds}\n" }
 fn line_2(holds: Str) -> Text { "2: readings 2=3; no differences; holds {holds}\n" }
@@ -51,17 +17,8 @@ fn printed(command: Str) -> Text {
   result.stdout
 }
 
-fn all_files() -> Map<Text, List<u8>> { main_host().edit_disk(disk => copy disk.files) }
-
-fn expect_refused(command: Str, words: Str) {
-  files = all_files()
-  result = run_command(command)
-  expect result.exit_code == 1 and result.stdout == "" and result.stderr.contains(words)
-  expect all_files() == files
-}
-
 test "compare has a line for each doubtful block in the range, and changes nothing" with scenarios {
-  with_reel(() => {
+  with_doubts(() => {
     files = all_files()
     expect printed("compare t") == line_1("3 (latest)") + line_2("3 (latest)")
     expect printed("compare t --blocks 1") == line_1("3 (latest)")
@@ -72,14 +29,14 @@ test "compare has a line for each doubtful block in the range, and changes nothi
 }
 
 test "compare prints nothing for a capture that hasn't begun" with scenarios {
-  with_reel(() => {
+  with_doubts(() => {
     _ = run_command("init u --blocks 4 --block-size 4")
     expect printed("compare u") == ""
   })
 }
 
 test "a malformed or backward range exits with 2, and one off the tape with 1" with scenarios {
-  with_reel(() => {
+  with_doubts(() => {
     command = each("compare t", "choose t --use vote")
     for range in ["", "a", "-", "-1", "1-", "+1", "1-+2", "1-2-3", "1,2", "1.0", "2-1", "9-8"] {
       expect run_command("{command} --blocks={range}").exit_code == 2
@@ -92,17 +49,17 @@ test "a malformed or backward range exits with 2, and one off the tape with 1" w
 }
 
 test "in every command, an option that's given twice is named, and nothing changes" with scenarios {
-  with_reel(() => {
+  with_doubts(() => {
     files = all_files()
     for (command, option, first, second) in [
       ("init u --block-size 4", "--blocks", "4", "5"),
       ("init u --blocks 4", "--block-size", "4", "5"),
       ("init u --blocks 4 --block-size 4", "--allowance", "2", "3"),
-      ("capture t x x x x", "--reader", "drive", "other"),
-      ("capture t --reader drive x x x x", "--blocks", "2", "3"),
-      ("capture t --reader drive x x x x", "--stretch", "2", "3"),
-      ("capture t --reader drive x x x x", "--passes", "2", "3"),
-      ("capture t --reader drive x x x x", "--timeout", "2s", "3s"),
+      ("capture t b b b b", "--reader", "drive", "other"),
+      ("capture t --reader drive b b b b", "--blocks", "2", "3"),
+      ("capture t --reader drive b b b b", "--stretch", "2", "3"),
+      ("capture t --reader drive b b b b", "--passes", "2", "3"),
+      ("capture t --reader drive b b b b", "--timeout", "2s", "3s"),
       ("plan t", "--stretch", "2", "3"),
       ("compare t", "--blocks", "1", "2"),
       ("choose t --use vote", "--blocks", "1", "2"),
@@ -119,7 +76,7 @@ test "in every command, an option that's given twice is named, and nothing chang
 }
 
 test "a deleted reading is left out, and other bytes are called something else" with scenarios {
-  with_reel(() => {
+  with_doubts(() => {
     write_file("t/image", "AAAA{each("AyCD", "ABCD", "\0\0\0\0")}EEEE\0\0\0\0")
     remove_file("t/readings/2.3")
     expect printed("compare t")
@@ -128,7 +85,7 @@ test "a deleted reading is left out, and other bytes are called something else" 
 }
 
 test "a block that has no readings left, or one of the wrong size, is refused" with scenarios {
-  with_reel(() => {
+  with_doubts(() => {
     match each(none, "", "EEE", "EEEEE") {
       some(contents) => write_file("t/readings/2.2", contents)
       none => for name in ["2.2", "2.3"] { remove_file("t/readings/{name}") }
@@ -148,7 +105,7 @@ test "a block that has no readings left, or one of the wrong size, is refused" w
 }
 
 test "the folders that report refuses are refused in the same words" with scenarios {
-  with_reel(() => {
+  with_doubts(() => {
     remove_file("t/{each("tally", "image", "map.0")}")
     for folder in ["t", "nowhere"] {
       refusal = run_command("report {folder}")
@@ -168,10 +125,10 @@ fn held() -> Text {
 
 test "a vote stands while its block is retried, until another choice or a good reading"
     with scenarios {
-  with_reel(() => {
+  with_doubts(() => {
     expect_refused("choose t --blocks 0-3 --use 1", "block 2")
     expect printed("choose t --use vote") == line_1("1+2+3 (vote)") + line_2("2+3 (vote)")
-    expect capture_pass("x ?xBCD EFGH x").stdout
+    expect capture_pass("b ?xBCD .EFGH b").stdout
       == "2 confirmed, 1 doubtful, 1 missing (2 out of allowance)\n"
     expect held() == "ABCDEFGH"
 
@@ -184,17 +141,17 @@ test "a vote stands while its block is retried, until another choice or a good r
 }
 
 test "latest drops a choice, so that the next doubtful reading is held" with scenarios {
-  with_reel(() => {
+  with_doubts(() => {
     _ = printed("choose t --use {each("2", "vote")}")
     expect printed("choose t --blocks 1 --use latest") == line_1("3 (latest)")
     expect held() == "ABCzEEEE"
-    _ = capture_pass("x ?1111 ?2222 x")
+    _ = capture_pass("b ?1111 ?2222 b")
     expect held() == "1111EEEE"
   })
 }
 
 test "without --blocks, those that were chosen by number are passed over" with scenarios {
-  with_reel(() => {
+  with_doubts(() => {
     _ = printed("choose t --blocks 1 --use 1")
     write_file("t/readings/1.2", "the wrong size")
     expect printed("choose t --use vote") == line_2("2+3 (vote)")
@@ -206,7 +163,7 @@ test "without --blocks, those that were chosen by number are passed over" with s
 }
 
 test "a malformed --use exits with 2, and one that can't be met with 1" with scenarios {
-  with_reel(() => {
+  with_doubts(() => {
     expect run_command("choose t").exit_code == 2
     for wish in ["", "0", "-1", "+1", "1+2", "1.0", "best", "Vote"] {
       expect run_command("choose t --use={wish}").exit_code == 2
@@ -223,7 +180,7 @@ test "a malformed --use exits with 2, and one that can't be met with 1" with sce
 }
 
 test "choose only replaces zeros, a kept reading or the block's vote" with scenarios {
-  with_reel(() => {
+  with_doubts(() => {
     if each(true, false) { _ = printed("choose t --use vote") }
     write_file("t/image", "AAAAABCzmine\0\0\0\0")
     for wish in ["2", "vote", "latest"] { expect_refused("choose t --use {wish}", "block 2") }
@@ -239,29 +196,29 @@ test "choose only replaces zeros, a kept reading or the block's vote" with scena
 }
 
 test "the only copy of a deleted reading isn't replaced" with scenarios {
-  with_reel(() => {
+  with_doubts(() => {
     (wish, attempt) = each(("latest", 3), ("2", 2))
     _ = printed("choose t --use {wish}")
     remove_file("t/readings/1.{attempt}")
     expect printed("compare t --blocks 1").ends_with("holds something else\n")
     expect_refused("choose t --blocks 1 --use 1", "block 1")
-    expect_refused("capture t --reader drive x GOOD x x", "block 1")
+    expect_refused("capture t --reader drive b .GOOD b b", "block 1")
   })
 }
 
 test "with capture --blocks too, only a good reading replaces a choice" with scenarios {
-  with_reel(() => {
+  with_doubts(() => {
     _ = printed("choose t --use vote")
-    expect capture_pass("x ?1111 GOOD x --blocks 1-2").exit_code == 3 and held() == "ABCDGOOD"
+    expect capture_pass("b ?1111 .GOOD b --blocks 1-2").exit_code == 3 and held() == "ABCDGOOD"
     expect read_file("t/readings/1.4") == "1111"
   })
 }
 
 test "a vote outlasts a deleted reading, which the next vote leaves out" with scenarios {
-  with_reel(() => {
+  with_doubts(() => {
     _ = printed("choose t --use vote")
     remove_file("t/readings/1.1")
-    expect capture_pass("x x x x").exit_code == 3 and held() == "ABCDEEEE"
+    expect capture_pass("b b b b").exit_code == 3 and held() == "ABCDEEEE"
 
     line = "1: readings 2 3; differ at 1,3; holds"
     expect printed("compare t --blocks 1") == "{line} 1+2+3 (vote)\n"
@@ -271,21 +228,21 @@ test "a vote outlasts a deleted reading, which the next vote leaves out" with sc
 }
 
 test "report, plan and a later capture print what they would have with no choice" with scenarios {
-  with_reel(() => {
+  with_doubts(() => {
     earlier = (printed("report t"), printed("plan t"))
     if each(none, "2", "vote", "latest") is some(wish) { _ = printed("choose t --use {wish}") }
     expect (printed("report t"), printed("plan t")) == earlier
-    expect capture_pass("x GOOD ?2222 x").stdout
+    expect capture_pass("b .GOOD ?2222 b").stdout
       == "2 confirmed, 1 doubtful, 1 missing (2 out of allowance)\n"
   })
 }
 
 test "choose refuses a folder that's in use, and after a crash saves what was waiting"
     with scenarios {
-  with_reel(() => {
+  with_doubts(() => {
     _ = printed("choose t --use vote")
-    word = each("LAST", "?LAST")
-    _ = start_command("capture t --reader drive x {word} z x")
+    word = each(".LAST", "?LAST")
+    _ = start_command("capture t --reader drive b {word} z b")
     wait(5s)
     expect_refused("choose t --use 2", "in use")
     expect printed("compare t --blocks 2") == line_2("2+3 (vote)")
@@ -298,17 +255,17 @@ test "choose refuses a folder that's in use, and after a crash saves what was wa
     expect waiting.exit_code == 0
       and waiting.stdout == ""
       and waiting.stderr.contains("yet to be saved")
-    expect printed("choose u --use 1").lines().size == if word == "LAST" { 1 } else { 2 }
+    expect printed("choose u --use 1").lines().size == if word == ".LAST" { 1 } else { 2 }
     expect read_file("u/image") == "LAST1111\0\0\0\0"
-    expect held() == if word == "LAST" { "LASTEEEE" } else { "ABCDEEEE" }
+    expect held() == if word == ".LAST" { "LASTEEEE" } else { "ABCDEEEE" }
   })
 }
 
 test "whatever stops choose, the next run leaves it all done or not begun" with scenarios {
   set_time_limit(120s)
-  with_reel(() => {
+  with_doubts(() => {
     _ = printed("choose t --blocks 1 --use vote")
-    _ = capture_pass("x ?xBCD ?2222 x")
+    _ = capture_pass("b ?xBCD ?2222 b")
     (earlier, report) = (printed("compare t"), printed("report t"))
     result = simulate(() => run_command("choose t --use vote"))
 
@@ -319,7 +276,7 @@ test "whatever stops choose, the next run leaves it all done or not begun" with 
     if line.ends_with("1+2+3+4 (vote)\n") { expect image.starts_with("xBCD") }
 
     if each(true, false) {
-      expect capture_pass("x x x x").exit_code == 3
+      expect capture_pass("b b b b").exit_code == 3
     } else {
       expect run_command("choose t --blocks 0 --use 1").stderr.contains("no doubtful block")
     }
@@ -337,8 +294,8 @@ test "whatever stops choose, the next run leaves it all done or not begun" with 
 
 test "choose is safe beside another choose, or a capture" with scenarios {
   set_time_limit(120s)
-  other = each("choose t --blocks 1 --use 2", "capture t --reader drive x GOOD ?2222 x")
-  with_reel(() => {
+  other = each("choose t --blocks 1 --use 2", "capture t --reader drive b .GOOD ?2222 b")
+  with_doubts(() => {
     check_concurrent("choose t --use vote", other, reads: ["compare t", "report t"], busy: [
       "in use",
     ])

@@ -22,19 +22,31 @@ pub FakeDrive is Drive {
   }
 }
 
-// The reader's first argument draws the tape, whose blocks have four bytes and take a second each:
+// The reader's arguments draw the tape, whose blocks have four bytes and take a second each:
 //
-//     .  good      ?  doubtful, and different each time    !  the reader exits with 5
-//     x  bad       3  doubtful until its third reading     z  the reader hangs
-//     g  garbled   q  the reader quits with no word        l  it hangs, and is good at SIGTERM
+//     .  good                            x  bad, and the reader stops
+//     ?  doubtful, different each time   b  bad, and the reader goes on
+//     3  doubtful until its third read   q  the reader quits with no word
+//     g  garbled                         !  the reader exits with 5
+//     z  the reader hangs                l  it hangs, and is good at SIGTERM
+//
+// The picture is one word, such as `.?x`, or else a word for each block. Then a good or doubtful
+// block may give its bytes, as in `.AAAA ?xBCD x`.
 pub fn reader() -> u8 {
-  [picture, first, count, _] = Env.args() else panic("the reader takes four arguments")
+  args = Env.args()
+  [first, count, _] = args.last_items(3) else panic("the reader needs its three numbers")
+  picture = args[..args.size - 3]
   span = Span { first: number(first), count: number(count) }
   Drive.ask(span)
   for block in span.first..span.end() {
     _ = tasks.sleep(1s)
     times = Drive.read(block)
-    match picture[block] {
+    word: Str = if picture.size == 1 { picture[0][block..block + 1] } else { picture[block] }
+    given = word[1..]
+    match word[0] {
+      '.' if given != "" => print("good {block}\n{given}end\n")
+      '?' if given != "" => print("doubtful {block}\n{given}end\n")
+      'b' => print("bad {block}\n")
       'x' => {
         print("bad {block}\n")
         break

@@ -8,13 +8,9 @@ import server/wal
 import ./capture
 import ./fake_drive { Drive, FakeDrive }
 import ./ledger { Ledger, Record }
-import ./main
+import ./machine { on_disk, with_machine }
 
 with Drive = FakeDrive {}
-
-fn on_disk<T: Owned, E>(work: fn() -> T fails E) -> T {
-  main_host().run_function(() => work() catch _ { panic("the test couldn't use the disk") })
-}
 
 // Both of the capture's blocks are left doubtful, and have allowance left.
 fn begin(folder: Str) {
@@ -60,7 +56,7 @@ const most_operations = 260
 test "whenever its name is given to another capture, a command changes only its own folder"
     with scenarios {
   set_time_limit(120s)
-  scenarios.run(main.main, autostart: false, other_programs: _ => fake_drive.reader(), () => {
+  with_machine(() => {
     (command, usual_code) = each(
       ("capture t --passes 1 --reader drive .?", 3),
       ("choose t --use vote", 0),

@@ -2,17 +2,19 @@
 import server/scenarios {
   CommandResult, check_all_or_nothing, check_concurrent, read_file, run_command, write_file,
 }
+import ./fake_drive { Drive, FakeDrive }
+import ./machine { with_machine }
+
+with Drive = FakeDrive {}
 
 const init = "init t --blocks 8 --block-size 4 --allowance 3"
-
-fn with_tool(scene: fn()) { scenarios.run(main, autostart: false, scene) }
 
 fn refusal(reason: capture.Refusal) -> CommandResult {
   CommandResult { exit_code: 1, stderr: "tapesave: {reason}\n" }
 }
 
 test "a new capture has every block missing" with scenarios {
-  with_tool(() => {
+  with_machine(() => {
     expect run_command("report t") == refusal(:not_set_up)
     expect run_command(init).exit_code == 0
     expect run_command("report t").stdout.lines() == [
@@ -24,7 +26,7 @@ test "a new capture has every block missing" with scenarios {
 }
 
 test "init never replaces a capture or an image" with scenarios {
-  with_tool(() => {
+  with_machine(() => {
     _ = run_command(init)
     expect run_command(init) == refusal(:taken)
 
@@ -38,7 +40,7 @@ test "init never replaces a capture or an image" with scenarios {
 }
 
 test "init refuses a folder where a capture would replace someone's own file" with scenarios {
-  with_tool(() => {
+  with_machine(() => {
     name = each("tally", "image", "image.new", "readings", "readings/0.1", "votes/0")
     notes = "shelf 4: 31 reels\n".repeat(each(1..=3))
     write_file("t/{name}", notes)
@@ -52,7 +54,7 @@ fn look_at_folder() -> CommandResult {
 }
 
 test "a copy that has lost its map is called unfinished" with scenarios {
-  with_tool(() => {
+  with_machine(() => {
     if each(true, false) {
       write_file("t/image", "AABB")
       write_file("t/tally", "00000000000000005\n00000000000000005\n")
@@ -65,7 +67,7 @@ test "a copy that has lost its map is called unfinished" with scenarios {
 }
 
 test "init is advised for a folder that only has the user's own files" with scenarios {
-  with_tool(() => {
+  with_machine(() => {
     write_file("t/label.txt", "Reel 12\n")
     expect look_at_folder() == refusal(:not_set_up)
     expect run_command(init).exit_code == 0
@@ -73,7 +75,7 @@ test "init is advised for a folder that only has the user's own files" with scen
 }
 
 test "numbers that are out of range are refused" with scenarios {
-  with_tool(() => {
+  with_machine(() => {
     options = each(
       "--blocks 0 --block-size 4",
       "--blocks 4294967297 --block-size 4",
@@ -87,14 +89,14 @@ test "numbers that are out of range are refused" with scenarios {
 }
 
 test "an allowance that's too large isn't told that 0 would do" with scenarios {
-  with_tool(() => {
+  with_machine(() => {
     expect run_command("init t --blocks 8 --block-size 4 --allowance 256").stderr
       == "tapesave: --allowance must be 1 to 255 (see --help)\n"
   })
 }
 
 test "each number that a refusal offers is accepted" with scenarios {
-  with_tool(() => {
+  with_machine(() => {
     command = each(
       "init t --block-size 4 --blocks",
       "init t --blocks 8 --block-size",
@@ -112,7 +114,7 @@ test "each number that a refusal offers is accepted" with scenarios {
 }
 
 test "a backward range exits with 2, however large its numbers are" with scenarios {
-  with_tool(() => {
+  with_machine(() => {
     command = each("capture t --reader true", "compare t", "choose t --use vote")
     range = "99999999999999999999999-88888888888888888888888"
     _ = run_command(init)
@@ -121,10 +123,10 @@ test "a backward range exits with 2, however large its numbers are" with scenari
 }
 
 test "whatever fails, init is done whole or not at all" with scenarios {
-  with_tool(() => check_all_or_nothing(init, reads: ["report t"]))
+  with_machine(() => check_all_or_nothing(init, reads: ["report t"]))
 }
 
 test "only one of two inits at once succeeds" with scenarios {
   other = "init t --blocks 2 --block-size 1"
-  with_tool(() => check_concurrent(init, other, reads: ["report t"], busy: ["in use"]))
+  with_machine(() => check_concurrent(init, other, reads: ["report t"], busy: ["in use"]))
 }

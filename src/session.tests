@@ -9,17 +9,9 @@ import server/scenarios {
 }
 import ./ledger { Ledger }
 import ./fake_drive { Drive, FakeDrive }
-import ./main
+import ./machine { on_disk, with_machine, with_tape }
 
 with Drive = FakeDrive {}
-
-// Runs a scene that starts with a new capture, t, whose allowance is 3.
-fn with_tape(blocks: Int, scene: fn()) {
-  scenarios.run(main.main, autostart: false, other_programs: _ => fake_drive.reader(), () => {
-    expect run_command("init t --blocks {blocks} --block-size 4 --allowance 3").exit_code == 0
-    scene()
-  })
-}
 
 fn command(picture: Str) -> Text { "capture t --stretch 3 --reader drive {picture}" }
 
@@ -84,7 +76,7 @@ test "a broken reader ends the run, and what it had read is kept" with scenarios
 
 fn install_reader(contents: Str, mode: u16) {
   write_file("/bin/drive", contents)
-  main_host().run_function(() => file_details.chmod("/bin/drive", mode) catch e { panic("{e}") })
+  on_disk(() => file_details.chmod("/bin/drive", mode))
 }
 
 test "a reader's first line is checked before each attempt" with scenarios {
@@ -131,7 +123,7 @@ test "whichever change fails after a timeout, the rules hold" with scenarios {
 }
 
 test "a timeout doesn't interrupt the saving of what the reader has printed" with scenarios {
-  scenarios.run(main.main, autostart: false, () => {
+  with_machine(() => {
     size = 4 << 20  // A block this large is saved while the reader is still running.
     output = "good 0\n{"a".repeat(size)}end\n"
     Exec.register("wide", exec.Script { steps: [:stdout(output), :sleep(24h)] })
@@ -145,7 +137,7 @@ test "a timeout doesn't interrupt the saving of what the reader has printed" wit
 }
 
 test "runs on a full disk don't use up the allowance" with scenarios {
-  scenarios.run(main.main, autostart: false, () => {
+  with_machine(() => {
     size = 1 << 20
     Exec.register("wide", exec.Script { steps: [:stdout("good 0\n{"a".repeat(size)}end\n")] })
     _ = run_command("init t --blocks 1 --block-size {size} --allowance 3")
@@ -222,7 +214,7 @@ test "with the map and tally from a backup, a saved block still isn't replaced" 
 
 // Reads the map from the disk, and checks it against what the tape went through.
 fn audit() -> Ledger {
-  state = main_host().run_function(() => capture.inspect("t") catch e { panic("{e}") })
+  state = on_disk(() => capture.inspect("t"))
   for at, block in state.map.blocks {
     expect times_asked(at) <= block.attempts <= 3
     if block.state is :confirmed {
@@ -277,7 +269,7 @@ test "whatever fails, the tally that the next run mends isn't ahead of the map" 
   with_tape(1, () => {
     _ = simulate(() => run_command(command(".")))
     _ = run_command(command(". --passes 0"))
-    main_host().run_function(() => io.sync("t/tally") catch e { panic("{e}") })
+    on_disk(() => io.sync("t/tally"))
     power_loss()
     _ = audit()
   })
