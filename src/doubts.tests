@@ -4,18 +4,12 @@ import server/scenarios {
   start_command, wait, write_file,
 }
 import ./fake_drive { Drive, FakeDrive }
-import ./machine { all_files, capture_pass, expect_refused, with_doubts }
+import ./machine { all_files, capture_pass, expect_refused, printed, with_doubts }
 
 with Drive = FakeDrive {}
 
 fn line_1(holds: Str) -> Text { "1: readings 1 2 3; differ at 0-1,3; holds {holds}\n" }
 fn line_2(holds: Str) -> Text { "2: readings 2=3; no differences; holds {holds}\n" }
-
-fn printed(command: Str) -> Text {
-  result = run_command(command)
-  expect result.exit_code == 0 and result.stderr == ""
-  result.stdout
-}
 
 test "compare has a line for each doubtful block in the range, and changes nothing" with scenarios {
   with_doubts(() => {

@@ -32,6 +32,12 @@ pub fn capture_pass(picture: Str) -> CommandResult {
   run_command("capture t --passes 1 --reader drive {picture}")
 }
 
+pub fn printed(command: Str) -> Text {
+  result = run_command(command)
+  expect result.exit_code == 0 and result.stderr == ""
+  result.stdout
+}
+
 pub fn on_disk<T: Owned, E: Shown>(work: fn() -> T fails E) -> T {
   main_host().run_function(() => work() catch e { panic("the test couldn't use the disk: {e}") })
 }

@@ -9,7 +9,7 @@ import server/scenarios {
 }
 import ./ledger { Ledger }
 import ./fake_drive { Drive, FakeDrive }
-import ./machine { on_disk, with_machine, with_tape }
+import ./machine { expect_refused, on_disk, printed, with_machine, with_tape }
 
 with Drive = FakeDrive {}
 
@@ -71,6 +71,27 @@ test "a broken reader ends the run, and what it had read is kept" with scenarios
 
     expect run_command(command("....")).exit_code == 0
     expect requests() == "0-2 3 2 1" and read_file("t/image") == "<00><01><02><03>"
+  })
+}
+
+test "a capture goes on from garbled output and a timeout, as plan says that it will"
+    with scenarios {
+  with_tape(8, () => {
+    garbled = run_command(command(".g......"))
+    expect garbled.exit_code == 1 and garbled.stdout == "" and garbled.stderr.contains("garbled")
+    expect printed("plan t --stretch 3") == "next pass: easy stretches\n4-7\n"
+
+    hung = run_command(command("....?z.. --timeout 2s"))
+    expect hung.exit_code == 1 and hung.stdout == ""
+    expect hung.stderr.contains("4-6: it took too long")
+    expect_refused("init t --blocks 2 --block-size 4", "already")
+    expect printed("plan t --stretch 3") == "next pass: edges of bad areas\n6-7\n"
+
+    finished = run_command(command("....?..."))
+    expect finished.exit_code == 3 and finished.stderr.contains("pass 2: insides of bad areas")
+    expect finished.stdout == "7 confirmed, 1 doubtful, 0 missing (1 out of allowance)\n"
+    expect printed("choose t --use latest") == "4: readings 1 2 3; differ at 3; holds 3 (latest)\n"
+    expect read_file("t/image") == "<00><01><02><03>?4.3<05><06><07>"
   })
 }
 
