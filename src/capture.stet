@@ -99,19 +99,19 @@ fn reading_path(folder: Path, block: Int, attempt: Int) -> Path {
   "{folder}/readings/{reading_name(block, attempt)}"
 }
 
-pub fn create(path: Path, shape: Tape) {
-  io.make_folders(path)
-  folder = home.open(path)
-  _lock = lock(folder)
-  if is_taken(path) { fail Refusal.taken }
+pub fn create(folder: Path, shape: Tape) {
+  io.make_folders(folder)
+  home = Home.open(folder)
+  _lock = take_lock(home)
+  if has_part_of_a_capture(folder) { fail Refusal.taken }
 
   var state: Ledger? = none
-  var journal = open_journal(folder, edit state)
+  var journal = open_journal(home, edit state)
   if state is not none { fail Refusal.taken }
 
   // The journal makes its files private, while the tally gets what the umask gives.
-  tally.create(folder)
-  set_map_mode(folder, tally.mode(folder))
+  tally.create(home)
+  set_map_mode(home, tally.mode(home))
 
   // The first run makes the image, so that setting up takes effect with this one write.
   runs: List<Run> = [Run { count: shape.blocks, block: Block {} }]
@@ -119,14 +119,14 @@ pub fn create(path: Path, shape: Tape) {
 }
 
 // Whether the folder rules out `init`, even if no record can be read from it.
-fn is_taken(folder: Path) -> Bool {
+fn has_part_of_a_capture(folder: Path) -> Bool {
   needed: List<Path> = [
     image_path(folder),
     "{folder}/{copy_name}",
     "{folder}/readings",
-    votes.folder_in(folder),
+    votes.path(folder),
   ]
-  needed.any(path => io.exists(path)) or tally.is_taken(folder) or has_half_a_map(folder)
+  needed.any(path => io.exists(path)) or tally.would_be_lost(folder) or has_half_a_map(folder)
 }
 
 // The journal makes both of its files before it writes to either, so no crash leaves this.
@@ -137,9 +137,9 @@ fn has_half_a_map(folder: Path) -> Bool {
   })
 }
 
-fn set_map_mode(folder: Home, mode: Int) {
+fn set_map_mode(home: Home, mode: Int) {
   for number in 0..=1 {
-    file = folder.held.open_to_write("{journal_name}.{number}", create: false)
+    file = home.handle.open_to_write("{journal_name}.{number}", create: false)
 
     // On a disk such as exFAT, all files have one mode, and setting it can fail.
     if file_details.metadata_of(file).mode != mode { file_details.set_metadata(file, mode: mode) }
@@ -147,15 +147,15 @@ fn set_map_mode(folder: Home, mode: Int) {
   }
 }
 
-fn lock(folder: Home) -> io.Lock {
-  folder.held.lock(0s) catch io.Error { reason: :busy, .. } { fail Refusal.in_use }
+fn take_lock(home: Home) -> io.Lock {
+  home.handle.lock(0s) catch io.Error { reason: :busy, .. } { fail Refusal.in_use }
 }
 
 // The journal finds its files by the folder's path, and from then on holds them open.
-fn open_journal(folder: Home, edit state: Ledger?) -> wal.BlockingLog {
-  folder.check_in_place()
-  journal = wal.open_blocking(folder.path, journal_name, record => replay(edit state, record))
-  folder.check_in_place()
+fn open_journal(home: Home, edit state: Ledger?) -> wal.BlockingLog {
+  home.check_in_place()
+  journal = wal.open_blocking(home.path, journal_name, record => replay(edit state, record))
+  home.check_in_place()
   journal
 }
 
@@ -173,7 +173,7 @@ pub fn inspect(folder: Path) -> Ledger {
 
   // These come first, since another run may add records and files before we read the journal.
   tallied = tally.read(folder)
-  no_records = if is_taken(folder) { Refusal.cut_short } else { Refusal.not_set_up }
+  no_records = if has_part_of_a_capture(folder) { Refusal.cut_short } else { Refusal.not_set_up }
   loop {
     var state: Ledger? = none
     wal.read(folder, journal_name, record => replay(edit state, record)) catch e {
@@ -231,12 +231,12 @@ pub fn vote_of(folder: Path, state: Ledger, block: Int) -> List<u8>? {
   // Until it's saved, votes/ may still have an earlier one.
   at = state.unwritten.partition_point(choice => choice.block < block)
   if state.unwritten.get(at) is some(choice) and choice.block == block { return choice.bytes }
-  contents_of(votes.path(folder, block))
+  contents_of(votes.file_path(folder, block))
 }
 
 // An open capture.
 pub unique type Capture {
-  pub readonly folder: Home,
+  pub readonly home: Home,
   journal: wal.BlockingLog,
   tally: Tally,
   // Once a record or a sync has failed, the ledger may be ahead of the disk. So all later work
@@ -247,17 +247,17 @@ pub unique type Capture {
 }
 
 // Locks the capture, and finishes whatever saving a crash interrupted.
-pub fn open(path: Path) -> Capture {
+pub fn open(folder: Path) -> Capture {
   // The journal isn't opened for writing until we hold the lock, and the map has passed inspection.
   claim before wal.open_blocking(_, _, _) {
-    (any lock(locked) returned _ { locked.path == path }) and inspect(path) returned _
+    (any take_lock(locked) returned _ { locked.path == folder }) and inspect(folder) returned _
   }
 
   // An image whose sync may have failed is never written again.
   claim before Capture.save(opened) {
     if opened.ledger.is_syncing {
       any replace_image_with_copy(copied, shape) returned _ {
-        copied.path == path and shape == opened.ledger.tape
+        copied.path == folder and shape == opened.ledger.tape
       }
     }
   }
@@ -265,34 +265,34 @@ pub fn open(path: Path) -> Capture {
   // The tally is never ahead of what the journal has on the disk.
   claim before Tally.set(_, _) { wal.BlockingLog.is_ok returned true }
 
-  claim if succeeds { result.ledger.is_settled() and result.folder.path == path }
+  claim if succeeds { result.ledger.is_settled() and result.home.path == folder }
 
-  folder = home.open(path) catch io.Error { reason: :missing, .. } { fail Refusal.not_set_up }
-  held = lock(folder)
+  home = Home.open(folder) catch io.Error { reason: :missing, .. } { fail Refusal.not_set_up }
+  lock = take_lock(home)
 
   // Opening a journal creates or rewrites it, so first refuse a folder that's wrong or incomplete.
-  shape = inspect(path).tape
+  shape = inspect(folder).tape
 
-  recover(folder, held) catch e {
-    check_size_limit(path, shape, 0)  // If that may be to blame, the user has to hear of it.
+  recover(home, lock) catch e {
+    check_size_limit(folder, shape, 0)  // If that may be to blame, the user has to hear of it.
     fail e
   }
 }
 
-fn recover(take folder: Home, take held: io.Lock) -> Capture {
+fn recover(take home: Home, take lock: io.Lock) -> Capture {
   claim if succeeds { result.ledger.is_settled() }
 
   var state: Ledger? = none
-  var journal = open_journal(folder, edit state)
+  var journal = open_journal(home, edit state)
   found = state else fail Refusal.not_set_up
 
   // What was replayed may not last if the journal had no room for its copy of it.
-  if not journal.is_ok() { fail io.error(folder.path, :full) }
+  if not journal.is_ok() { fail io.error(home.path, :full) }
 
-  if not has_begun(found) { make_image(folder, found.tape) }
+  if not has_begun(found) { make_image(home, found.tape) }
   if found.is_syncing {
-    replace_image_with_copy(folder, found.tape) catch e {
-      discard_copy(folder)
+    replace_image_with_copy(home, found.tape) catch e {
+      discard_copy(home)
       fail e
     }
   }
@@ -300,8 +300,8 @@ fn recover(take folder: Home, take held: io.Lock) -> Capture {
   // A snapshot looks at every block, so a long tape has them less often.
   journal.set_checkpoint_size(max(batch_bytes, found.tape.blocks))
 
-  counter = tally.open(folder)
-  var opened = Capture { folder, journal, tally: counter, lock: held, ledger: found }
+  counter = tally.open(home)
+  var opened = Capture { home, journal, tally: counter, lock, ledger: found }
   opened.update_tally()
   opened.save()
   opened
@@ -318,57 +318,57 @@ fn Capture.update_tally(edit self) {
   @tally.set(@ledger.record_count)
 }
 
-fn make_image(folder: Home, shape: Tape) {
-  image = folder.open_to_write(image_name)
+fn make_image(home: Home, shape: Tape) {
+  image = home.open_to_write(image_name)
   if image.size() == 0 { image.resize(shape.size()) }
-  check_image(folder.path, shape)
+  check_image(home.path, shape)
   image.sync()
 }
 
 // After a failed sync, the holes that were being filled may never reach the disk, even if they're
 // written and synced again. Only a new file is safe.
-fn replace_image_with_copy(folder: Home, shape: Tape) {
+fn replace_image_with_copy(home: Home, shape: Tape) {
   // Only a whole copy takes the image's place, and only once it has been synced.
   claim before io.Folder.rename(within, from, to, _, into) {
-    within.name == folder.held.name
+    within.name == home.handle.name
       and into is none
       and to == image_name
-      and is_copied(folder.held.name_of(to), folder.held.name_of(from), shape.size())
-      and after io.File.write_at(_, _, _) returned _ { is_synced(folder.held.name_of(from)) }
+      and is_copied(home.handle.name_of(to), home.handle.name_of(from), shape.size())
+      and after io.File.write_at(_, _, _) returned _ { is_synced(home.handle.name_of(from)) }
   }
 
   claim if succeeds { io.Folder.rename(_, _, image_name, true, _) returned _ }
 
   // The original isn't touched.
-  claim before io.File.write_at(file, _, _) { file.name == folder.held.name_of(copy_name) }
+  claim before io.File.write_at(file, _, _) { file.name == home.handle.name_of(copy_name) }
   claim before io.File.resize(file, size) {
-    file.name == folder.held.name_of(copy_name) and size == shape.size()
+    file.name == home.handle.name_of(copy_name) and size == shape.size()
   }
 
   claim before io.Folder.remove(within, name, _) {
-    within.name == folder.held.name and name == copy_name
+    within.name == home.handle.name and name == copy_name
   }
 
   Log.line("the last run ended while it was syncing the image, so making a fresh copy of that")
-  original = folder.open_to_write(image_name, create: false)
-  folder.held.remove(copy_name)
-  fresh = folder.held.create_new(copy_name, replacing: folder.resolve(image_name))
+  original = home.open_to_write(image_name, create: false)
+  home.handle.remove(copy_name)
+  fresh = home.handle.create_new(copy_name, replacing: home.resolve(image_name))
   fresh.resize(shape.size())
   copy_sparsely(original, fresh, shape.size())
   fresh.sync()
   fresh.close()
-  folder.held.rename(copy_name, image_name)
+  home.handle.rename(copy_name, image_name)
 }
 
 // A copy that failed may have filled the disk.
-fn discard_copy(folder: Home) {
+fn discard_copy(home: Home) {
   claim before io.Folder.remove(within, name, _) {
-    within.name == folder.held.name and name == copy_name
+    within.name == home.handle.name and name == copy_name
   }
 
   claim never uses files except [io.Folder.remove]
 
-  as_cleanup(() => folder.held.remove(copy_name)) catch e { Log.line("couldn't remove {e}") }
+  as_cleanup(() => home.handle.remove(copy_name)) catch e { Log.line("couldn't remove {e}") }
 }
 
 spec fn is_copied(from: Str, to: Str, size: Int) -> Bool {
@@ -488,35 +488,35 @@ pub fn Capture.charge(edit self, span: Span) {
   }
 
   claim before Capture.record(_, _) {
-    check_size_limit(old @folder.path, (old @ledger).tape, span.count) returned _
+    check_size_limit(old @home.path, (old @ledger).tape, span.count) returned _
       and check_room(_, span, (old @ledger).tape.block_size) returned _
-      and check_replaceable(old @folder, old @ledger, span) returned _
+      and check_replaceable(old @home, old @ledger, span) returned _
   }
 
-  check_size_limit(@folder.path, @ledger.tape, span.count)
+  check_size_limit(@home.path, @ledger.tape, span.count)
   check_room(@lock, span, @ledger.tape.block_size)
-  check_replaceable(@folder, @ledger, span)
-  @folder.check_in_place()
+  check_replaceable(@home, @ledger, span)
+  @home.check_in_place()
   @record(:charged(span))
 }
 
 // If the map is older than the image, or readings/ has lost a file, the image may have the only
 // copy of a reading. So a block is only read or chosen if it holds zeros, a kept reading or its
 // vote.
-pub fn check_replaceable(folder: Home, state: Ledger, span: Span) {
+pub fn check_replaceable(home: Home, state: Ledger, span: Span) {
   claim never uses files except [files.read, io.Folder.open_to_write]
   claim before io.Folder.open_to_write(_, _, creates, _, _) { not creates }
 
-  check_image(folder.path, state.tape)
+  check_image(home.path, state.tape)
 
   // Opening it to write means that no attempt is charged for an image that we may only read.
-  image = folder.open_to_write(image_name, create: false)
+  image = home.open_to_write(image_name, create: false)
   size = state.tape.block_size
   for block in span.first..span.end() {
     held = image.read_exact(block * size, size) else fail Refusal.image_changed
     if held.all(byte => byte == 0) { continue }
-    if vote_of(folder.path, state, block) == held { continue }
-    if not is_kept(folder.path, block, state.map.blocks[block].attempts, held) {
+    if vote_of(home.path, state, block) == held { continue }
+    if not is_kept(home.path, block, state.map.blocks[block].attempts, held) {
       fail Unaccounted { block }
     }
   }
@@ -539,9 +539,9 @@ fn room_for(readings: Int, block_size: BlockSize) -> Int {
 }
 
 // An attempt would be wasted if its readings couldn't be kept.
-fn check_room(held: io.Lock, span: Span, block_size: BlockSize) {
+fn check_room(lock: io.Lock, span: Span, block_size: BlockSize) {
   needed = room_for(span.count, block_size)
-  match Disk.free_space(held.file) {
+  match Disk.free_space(lock.file) {
     :ok(free) => if free < needed { fail NoRoom { span, needed } }
     :failed(:unsupported) => {}  // This kind of disk doesn't say.
     :failed(reason) => fail reason
@@ -595,8 +595,8 @@ pub fn Capture.choose(edit self, take choices: List<Choice>) {
   if choices.is_empty() { return }
   voted =
     choices.filter_map(choice => if choice.source is :vote(_) { Int(choice.block) } else { none })
-  votes.prepare(@folder, voted)
-  @folder.check_in_place()
+  votes.prepare(@home, voted)
+  @home.check_in_place()
   @record(:chosen(choices))
   @save()
 }
@@ -607,16 +607,16 @@ pub fn Capture.save(edit self) {
   // that very file has been synced.
   claim before Capture.record(_, record) {
     if record is :saved {
-      write_unsaved(old @folder, old @ledger) returned _
+      write_unsaved(old @home, old @ledger) returned _
         and after io.File.write_at(_, _, _) returned _ {
-          is_synced((old @folder).held.name_of(image_name))
+          is_synced((old @home).handle.name_of(image_name))
         }
     }
   }
 
   // If that sync fails, the next run has to know of it.
   claim before io.File.sync(file) {
-    if file.name == (old @folder).held.name_of(image_name) {
+    if file.name == (old @home).handle.name_of(image_name) {
       Capture.record(_, Record.syncing) returned _
     }
   }
@@ -634,7 +634,7 @@ pub fn Capture.save(edit self) {
 
   if @failure is some(earlier) { fail earlier }
   if @ledger.is_settled() { return }
-  image = write_unsaved(@folder, @ledger)
+  image = write_unsaved(@home, @ledger)
   @record(:syncing)
   image.sync() catch e {
     @failure = Halted { reason: "{e}" }
@@ -646,13 +646,13 @@ pub fn Capture.save(edit self) {
 }
 
 // It's safe to repeat this after a crash, since it writes the same bytes to the same places.
-fn write_unsaved(folder: Home, state: Ledger) -> io.File {
-  claim if succeeds { result.name == folder.held.name_of(image_name) }
+fn write_unsaved(home: Home, state: Ledger) -> io.File {
+  claim if succeeds { result.name == home.handle.name_of(image_name) }
 
   // Each write is one whole reading, at its own block of the image, which isn't confirmed. Only a
   // good one replaces a choice. Or else it's one whole choice, at its own block, which is doubtful.
   claim before io.File.write_at(file, offset, written) {
-    file.name == folder.held.name_of(image_name)
+    file.name == home.handle.name_of(image_name)
       and written.size == state.tape.block_size
       and ((any reading in state.unsaved {
         offset == reading.block * state.tape.block_size
@@ -693,17 +693,17 @@ fn write_unsaved(folder: Home, state: Ledger) -> io.File {
       offset = choice.block * state.tape.block_size
       io.File.write_at(_, offset, choice.bytes) returned _
         and (choice.source is not :vote(_)
-          or votes.save(folder, choice.block, choice.bytes) returned _)
+          or votes.save(home, choice.block, choice.bytes) returned _)
     }
   }
 
   // The image is opened each time, so that we notice if it has been removed during the run.
-  check_image(folder.path, state.tape)
-  image = folder.open_to_write(image_name, create: false)
+  check_image(home.path, state.tape)
+  image = home.open_to_write(image_name, create: false)
   for reading in state.unsaved {
     if reading.verdict is :bad { continue }
     if reading.verdict is :doubtful {
-      keep_reading(folder, reading, state.map.blocks[reading.block].attempts)
+      keep_reading(home, reading, state.map.blocks[reading.block].attempts)
       if state.choices.has(reading.block) { continue }
     }
 
@@ -711,14 +711,14 @@ fn write_unsaved(folder: Home, state: Ledger) -> io.File {
   }
 
   for choice in state.unwritten {
-    if choice.source is :vote(_) { votes.save(folder, choice.block, choice.bytes) }
+    if choice.source is :vote(_) { votes.save(home, choice.block, choice.bytes) }
     image.write_at(choice.block * state.tape.block_size, choice.bytes)
   }
 
   image
 }
 
-fn keep_reading(folder: Home, reading: Reading, attempt: u8) {
+fn keep_reading(home: Home, reading: Reading, attempt: u8) {
   // A file is only saved under a free name, or over the very same bytes.
   claim before io.Folder.save(within, name, written, _, _) {
     (any io.Folder.read(from, file, _) failed problem {
@@ -732,14 +732,15 @@ fn keep_reading(folder: Home, reading: Reading, attempt: u8) {
   claim if succeeds { io.Folder.save(_, _, reading.bytes, _, true) returned _ }
   claim never uses files except [files.read, Home.subfolder, io.Folder.save]
 
-  subfolder = folder.subfolder("readings")
+  subfolder = home.subfolder("readings")
   name = reading_name(reading.block, attempt)
-  is_taken = (subfolder.read(name) != reading.bytes) catch io.Error { reason: :missing, .. } {
+  has_other_bytes = (subfolder.read(name)
+      != reading.bytes) catch io.Error { reason: :missing, .. } {
     false
   }
 
-  if is_taken {
-    fail NameTaken { file: reading_path(folder.path, reading.block, attempt) }
+  if has_other_bytes {
+    fail NameTaken { file: reading_path(home.path, reading.block, attempt) }
   }
 
   // If an interrupted save left the same bytes there, their name may not be synced yet.

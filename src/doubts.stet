@@ -80,7 +80,7 @@ pub fn choose(folder: Path, range: BlockRange?, wish: Wish) -> List<Text> {
   for at, block in blocks {
     invariant every done in blocks[..at] { check_settable(_, _, done, wish) returned _ }
 
-    check_settable(target.folder, target.ledger, block, wish)
+    check_settable(target.home, target.ledger, block, wish)
   }
 
   capture.check_size_limit(folder, target.ledger.tape, 0)
@@ -108,14 +108,14 @@ fn blocks_to_set(state: Ledger, range: BlockRange?) -> List<Int> {
   })
 }
 
-fn check_settable(folder: Home, state: Ledger, block: Int, wish: Wish) {
+fn check_settable(home: Home, state: Ledger, block: Int, wish: Wish) {
   claim if succeeds {
     any capture.check_replaceable(_, _, span) returned _ { span.first == block }
   }
 
-  found = capture.kept_readings(folder.path, state, block)
+  found = capture.kept_readings(home.path, state, block)
   if wish is :numbered(_) { _ = choice_for(block, found, wish) }
-  capture.check_replaceable(folder, state, Span { first: block, count: 1 })
+  capture.check_replaceable(home, state, Span { first: block, count: 1 })
 }
 
 fn choice_for(block: Int, found: Readings, wish: Wish) -> Choice {

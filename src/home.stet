@@ -11,45 +11,50 @@ pub Moved is Shown {
   }
 }
 
+// Throughout the program, a `home` is one of these, and a `folder` is just a path. A function that
+// only reads takes a `folder`, so that `plan`, `report` and `compare` needn't open one for editing.
+//
 // `path` is only for reading, and for the journal, which can't be opened any other way. Call
 // `check_in_place` before acting on what either of them found.
-pub type Home { pub readonly path: Path, pub readonly held: io.Folder }
+pub type Home { pub readonly path: Path, pub readonly handle: io.Folder }
 
-pub fn open(path: Path) -> Home { Home { path, held: io.Folder.open_to_edit(path) } }
+pub fn Home.open(folder: Path) -> Home {
+  Home { path: folder, handle: io.Folder.open_to_edit(folder) }
+}
 
-pub fn Home.check_in_place(self) { check_leads_to(@path, @held.stat() else fail Moved {}) }
+pub fn Home.check_in_place(self) { check_leads_to(@path, @handle.stat() else fail Moved {}) }
 
-fn check_leads_to(path: Path, folder: io.Stat) {
-  if io.stat(path)?.is_same_file(folder) != true { fail Moved {} }
+fn check_leads_to(folder: Path, original: io.Stat) {
+  if io.stat(folder)?.is_same_file(original) != true { fail Moved {} }
 }
 
 // A move can make the work fail in many ways, whose messages would be about the wrong folder.
-pub fn blaming_moves<T: Owned, E>(path: Path, work: fn() -> T fails E) -> T {
-  began_in = io.stat(path)
+pub fn blaming_moves<T: Owned, E>(folder: Path, work: fn() -> T fails E) -> T {
+  began_in = io.stat(folder)
   work() catch e {
-    if began_in is some(folder) { check_leads_to(path, folder) }
+    if began_in is some(original) { check_leads_to(folder, original) }
     fail e
   }
 }
 
 pub fn Home.open_to_write(self, name: Literal, create: Bool = true) -> io.File {
-  claim if succeeds { result.name == @held.name_of(name) }
+  claim if succeeds { result.name == @handle.name_of(name) }
 
-  io.File.of(@held.open_to_write(@resolve(name), create).into_handle(), @held.name_of(name))
+  io.File.of(@handle.open_to_write(@resolve(name), create).into_handle(), @handle.name_of(name))
 }
 
 // Makes the subfolder if it's missing.
 pub fn Home.subfolder(self, name: Literal) -> io.Folder {
   resolved = @resolve(name)
-  @held.make_folders(resolved)
-  @held.subfolder(resolved)
+  @handle.make_folders(resolved)
+  @handle.subfolder(resolved)
 }
 
 // An open folder follows no link, so this follows one that stays inside it. Any other is denied.
 pub fn Home.resolve(self, name: Literal) -> Text {
-  if @held.stat(name)?.kind != :link { return name }
+  if @handle.stat(name)?.kind != :link { return name }
 
   (top, target) = (io.real_path(@path), io.real_path("{@path}/{name}"))
   @check_in_place()
-  target.strip_prefix("{top}/") else fail @held.error(name, :denied)
+  target.strip_prefix("{top}/") else fail @handle.error(name, :denied)
 }

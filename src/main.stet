@@ -36,8 +36,8 @@ claim never uses files except [
   exec.run_streaming,
   io.File.sync,
   capture.create,
-  home.open,
-  capture.lock,
+  home.Home.open,
+  capture.take_lock,
   capture.make_image,
   capture.replace_image_with_copy,
   capture.discard_copy,

@@ -73,9 +73,9 @@ fn commonest(values: [u8]) -> u8 {
   values[best]
 }
 
-// The block's line in the output. `held` is none if the image doesn't have what it should.
-pub fn Readings.line(self, block: Int, held: Source?) -> Text {
-  holds = held.map(source => source.label()) else "something else"
+// The block's line in the output. `source` is none if the image doesn't have what it should.
+pub fn Readings.line(self, block: Int, source: Source?) -> Text {
+  holds = source?.label() else "something else"
   "{block}: readings {@groups()}; {@differences()}; holds {holds}"
 }
 

@@ -8,22 +8,26 @@ import file_details
 import io
 import ./home { Home }
 
-pub fn create(folder: Home) {
-  folder.held.remove("tally")  // Saving over an earlier one would keep its permissions.
-  folder.held.save("tally", encode(0))
+const name: Literal = "tally"
+
+fn path(folder: Path) -> Path { "{folder}/{name}" }
+
+pub fn create(home: Home) {
+  home.handle.remove(name)  // Saving over an earlier one would keep its permissions.
+  home.handle.save(name, encode(0))
 }
 
-pub fn mode(folder: Home) -> Int { file_details.metadata_of(folder.held.open("tally")).mode }
+pub fn mode(home: Home) -> Int { file_details.metadata_of(home.handle.open(name)).mode }
 
 // Whether `create` would replace anything but a new tally, which an interrupted init may have left.
-pub fn is_taken(folder: Path) -> Bool {
-  io.exists("{folder}/tally") and io.read("{folder}/tally") != encode(0).bytes
+pub fn would_be_lost(folder: Path) -> Bool {
+  io.exists(path(folder)) and io.read(path(folder)) != encode(0).bytes
 }
 
 // Returns none if the tally is missing or has the wrong size. One that's illegible vouches for
 // nothing, and so counts as 0.
 pub fn read(folder: Path) -> Int? {
-  contents = io.read("{folder}/tally") catch io.Error { reason: :missing, .. } { return none }
+  contents = io.read(path(folder)) catch io.Error { reason: :missing, .. } { return none }
   if contents.size != encode(0).size { return none }
   decode(contents) else 0
 }
@@ -31,9 +35,9 @@ pub fn read(folder: Path) -> Int? {
 pub type Tally { file: io.File }
 
 // Makes one for a capture that's from before there were tallies.
-pub fn open(folder: Home) -> Tally {
-  if folder.held.stat(folder.resolve("tally"))?.size != encode(0).size { create(folder) }
-  Tally { file: folder.open_to_write("tally") }
+pub fn open(home: Home) -> Tally {
+  if home.handle.stat(home.resolve(name))?.size != encode(0).size { create(home) }
+  Tally { file: home.open_to_write(name) }
 }
 
 // Falling behind is safe, so a failure mustn't waste the attempt that has just been paid for.

@@ -4,15 +4,17 @@
 import io
 import ./home { Home }
 
-pub fn folder_in(folder: Path) -> Path { "{folder}/votes" }
-pub fn path(folder: Path, block: Int) -> Path { "{folder}/votes/{block}" }
+const name: Literal = "votes"
+
+pub fn path(folder: Path) -> Path { "{folder}/{name}" }
+pub fn file_path(folder: Path, block: Int) -> Path { "{folder}/{name}/{block}" }
 
 // A vote that was recorded but couldn't be saved would hold up every capture, so this comes first.
-pub fn prepare(folder: Home, blocks: [Int]) {
+pub fn prepare(home: Home, blocks: [Int]) {
   claim never uses files except [files.read, Home.subfolder, FileControl.check_write_access_in]
 
   if blocks.is_empty() { return }
-  votes = folder.subfolder("votes")
+  votes = home.subfolder(name)
   for block in blocks {
     if FileControl.check_write_access_in(votes.handle, "{block}", true) is :failed(reason) {
       fail votes.error("{block}", reason)
@@ -20,16 +22,16 @@ pub fn prepare(folder: Home, blocks: [Int]) {
   }
 }
 
-pub fn save(folder: Home, block: Int, voted: [u8]) {
-  claim before io.Folder.save(votes, name, _, _, _) {
-    name == "{block}"
+pub fn save(home: Home, block: Int, voted: [u8]) {
+  claim before io.Folder.save(votes, file, _, _, _) {
+    file == "{block}"
       and any Home.subfolder(_, which) returned opened {
-        which == "votes" and opened.name == votes.name
+        which == name and opened.name == votes.name
       }
   }
 
   claim if succeeds { io.Folder.save(_, _, voted, _, true) returned _ }
   claim never uses files except [files.read, Home.subfolder, io.Folder.save]
 
-  folder.subfolder("votes").save("{block}", voted)
+  home.subfolder(name).save("{block}", voted)
 }
