@@ -2,31 +2,25 @@ import codec
 import file_details
 import system { FakeDisk, FakeLog }
 import unix { FakeProcess }
+import ./fake_folder {
+  choose_middle, image_of, most_steps, opened, read_middle, reading_of, with_each_fault,
+}
 import ./readings { Source }
 import ./tape { Verdict }
 
 with Fs, Disk, FileInfo, FileControl = FakeDisk.new(), Log = FakeLog.new()
 with Process = FakeProcess.new()
 
-fn opened(block_size: tape.BlockSize = 2) -> Capture {
-  create("t", Tape { blocks: 3, block_size, allowance: 4 })
-  open("t")
-}
-
-fn Capture.read_middle(edit self, verdict: Verdict, text: Str) {
-  @charge(Span { first: 1, count: 1 })
-  @deliver([Reading { block: 1, verdict, bytes: text.bytes }])
-  @save()
-}
+pub fn compact_at_each_save(edit target: Capture) { target.journal.set_checkpoint_size(1) }
 
 test "the image has the latest reading, and the doubtful ones are all kept" {
   var target = opened()
-  target.read_middle(:doubtful, "ab")
-  target.read_middle(:doubtful, "cd")
-  target.read_middle(:bad, "")
+  read_middle(edit target, :doubtful, "ab")
+  read_middle(edit target, :doubtful, "cd")
+  read_middle(edit target, :bad, "")
   expect Fs.files["t/image"] == "\0\0cd\0\0" and not inspect("t").map.is_confirmed(1)
 
-  target.read_middle(:good, "ef")
+  read_middle(edit target, :good, "ef")
   expect Fs.files["t/image"] == "\0\0ef\0\0" and inspect("t").map.is_confirmed(1)
   expect Fs.files["t/readings/1.1"] == "ab" and Fs.files["t/readings/1.2"] == "cd"
 }
@@ -34,7 +28,7 @@ test "the image has the latest reading, and the doubtful ones are all kept" {
 test "a file in readings/ is never replaced, and the reading that wanted its name isn't lost" {
   var target = opened()
   Fs.files["t/readings/1.1"] = copy "ab".bytes
-  expect target.read_middle(:doubtful, "cd") fails NameTaken { .. }
+  expect read_middle(edit target, :doubtful, "cd") fails NameTaken { .. }
   _ = take target
   expect open("t") fails NameTaken { .. }
 
@@ -47,7 +41,11 @@ test "a block is only charged if its bytes in the image are blank, or are kept i
   var target = opened()
   history = each("", "x", "?", "?x", "x?")
   for attempt in history.bytes {
-    if attempt == '?' { target.read_middle(:doubtful, "ab") } else { target.read_middle(:bad, "") }
+    if attempt == '?' {
+      read_middle(edit target, :doubtful, "ab")
+    } else {
+      read_middle(edit target, :bad, "")
+    }
   }
 
   has_readings = each(true, false)
@@ -90,27 +88,6 @@ test "a long attempt is saved as it goes, and the journal is compacted" {
   target.deliver([Reading { block: 0, verdict: :good, bytes: List.filled(batch_bytes, u8(7)) }])
   expect target.ledger.map.is_confirmed(0) and inspect("t") == target.ledger
   expect Fs.files["t/map.0"].size + Fs.files["t/map.1"].size < batch_bytes
-}
-
-// In a picture of a tape, . is a good block, ? a doubtful one and x a bad one.
-fn reading_of(picture: Str, block: Int, block_size: Int) -> Reading {
-  if picture[block] == 'x' { return Reading { block, verdict: :bad } }
-
-  // No byte is 0, and the pattern's length is prime, so a piece that's lost or misplaced shows.
-  pattern = List.filled_by(251, at => u8(1 + (at + block) % 251))
-  var bytes = List<u8>()
-  while bytes.size < block_size { bytes.extend(pattern.first_items(block_size - bytes.size)) }
-  Reading { block, verdict: if picture[block] == '?' { :doubtful } else { :good }, bytes }
-}
-
-fn image_of(picture: Str, block_size: Int) -> List<u8> {
-  var image = List<u8>()
-  for block in 0..picture.size {
-    image.append(reading_of(picture, block, block_size).bytes)
-    image.grow_to((block + 1) * block_size, 0)
-  }
-
-  image
 }
 
 // Reads each block once. The run ends when the image's sync fails for the last one, which is good.
@@ -182,7 +159,7 @@ test "recovery keeps the blocks that a map from a backup doesn't know, and none 
   (map, count) = (io.read("t/map.0"), io.read("t/tally"))
 
   var finished = open("t")
-  finished.read_middle(:good, "cd")
+  read_middle(edit finished, :good, "cd")
   _ = take finished
   io.save("t/map.0", map)
   io.save("t/tally", count)
@@ -238,22 +215,6 @@ test "a copy that doesn't fit doesn't leave the disk full" {
   expect not Fs.files.has("t/image.new")
 }
 
-const most_steps = 50
-
-// Cuts the power at one of the work's changes to the disk, or else fails that change and cuts the
-// power afterward.
-fn with_each_fault<E>(work: fn() fails E) {
-  step = each(0..most_steps)
-  tried = Fs.changes_tried
-  if each(true, false) { Disk.power_loss_after = step } else { Fs.failing_changes = [step] }
-  work() catch _ {}
-  if step == most_steps - 1 { expect Fs.changes_tried - tried < step }
-
-  Fs.failing_changes = []
-  Disk.power_loss_after = -1
-  Disk.restart(each(0..3))
-}
-
 test "a power cut or a failure at any step of the copy loses nothing" {
   capture_until_sync_fails("..x?.", 4096)
   with_each_fault(() => { _ = open("t") })
@@ -270,8 +231,8 @@ test "a failure at any step of the copy leaves no extra file" {
 
 test "a power cut or a failure while the journal is compacted loses no charge and no reading" {
   var target = opened()
-  target.read_middle(:doubtful, "ab")
-  target.journal.set_checkpoint_size(1)
+  read_middle(edit target, :doubtful, "ab")
+  compact_at_each_save(edit target)
   target.charge(Span { first: 0, count: 3 })
   target.deliver([reading_of("..", 0, 2), reading_of("..", 1, 2)])
   with_each_fault(() => target.save())
@@ -322,18 +283,18 @@ test "the least room that allows a charge is enough to save its readings" (
     break
   }
 
-  target.save_largest_readings(Span { first: 0, count })
+  save_largest_readings(edit target, Span { first: 0, count })
   expect target.ledger.map.blocks.all(block => block == Block { attempts: 1, state: :doubtful })
 }
 
 // These take the most room: the journal doubles a newline, and a doubtful reading gets a file.
-fn Capture.save_largest_readings(edit self, span: Span) {
-  newlines = "\n".repeat(@ledger.tape.block_size)
+fn save_largest_readings(edit target: Capture, span: Span) {
+  newlines = "\n".repeat(target.ledger.tape.block_size)
   for block in span.first..span.end() {
-    @deliver([Reading { block, verdict: :doubtful, bytes: newlines.bytes }])
+    target.deliver([Reading { block, verdict: :doubtful, bytes: newlines.bytes }])
   }
 
-  @save()
+  target.save()
 }
 
 // One fake reports the limit, and another enforces it.
@@ -380,7 +341,7 @@ test "a limit on file size either refuses an attempt for free, or lets its readi
   for attempt in 0..attempts {
     span = Span { first: start + attempt * count, count }
     var target = charged_under_least_limit(span)
-    target.save_largest_readings(span)
+    save_largest_readings(edit target, span)
   }
 
   expect inspect("t").map.blocks[start..].all(block => block.state is :doubtful)
@@ -400,8 +361,8 @@ test "a limit on file size that stops a recovery is named, and loses nothing" {
 
 test "wherever the map is cut, it's refused unless it has every record" {
   var target = opened()
-  target.read_middle(:doubtful, "ab")
-  target.read_middle(:good, "cd")
+  read_middle(edit target, :doubtful, "ab")
+  read_middle(edit target, :good, "cd")
   target.charge(Span { first: 2, count: 1 })
   finished = copy target.ledger
   _ = take target
@@ -422,7 +383,7 @@ test "wherever the map is cut, it's refused unless it has every record" {
 // Makes a capture whose last record is a charge, and returns its map and tally from before that.
 fn before_last_charge() -> (List<u8>, List<u8>) {
   var target = opened()
-  target.read_middle(:bad, "")
+  read_middle(edit target, :bad, "")
   earlier = (copy Fs.files["t/map.0"], copy Fs.files["t/tally"])
   target.charge(Span { first: 1, count: 1 })
   earlier
@@ -447,7 +408,7 @@ test "a tally that a crash left behind or torn is mended when the capture is ope
 test "a copy that didn't reach the tally is refused, but a tally that's behind or torn isn't" {
   var target = opened()
   earlier = copy Fs.files["t/tally"]
-  target.read_middle(:good, "ab")
+  read_middle(edit target, :good, "ab")
   _ = take target
 
   io.remove("t/tally")
@@ -479,7 +440,7 @@ fn create_before_tallies() {
 test "a capture that was set up before there were tallies goes on, and gets one" {
   create_before_tallies()
   var target = open("t")
-  target.read_middle(:good, "abcd")
+  read_middle(edit target, :good, "abcd")
   expect inspect("t").map.is_confirmed(1) and tally.read("t") == 5
 }
 
@@ -504,7 +465,7 @@ fn run_before_tallies() {
 test "a version from before tallies can't make a whole capture look unfinished" {
   create_before_tallies()
   var target = open("t")
-  target.read_middle(:good, "abcd")
+  read_middle(edit target, :good, "abcd")
   _ = take target
 
   run_before_tallies()
@@ -563,8 +524,8 @@ test "recovering, compacting and a second init leave the map's modes as they are
   Fs.files["t/map.0"].extend("\n1 2 torn")
 
   var target = open("t")
-  target.journal.set_checkpoint_size(1)
-  target.read_middle(:good, "ab")
+  compact_at_each_save(edit target)
+  read_middle(edit target, :good, "ab")
   _ = take target
   expect opened() fails Refusal.taken
   expect mode_of("map.0") == first and mode_of("map.1") == second
@@ -576,7 +537,7 @@ test "another account's private map.torn doesn't stop a recovery" {
   file_details.chmod("t/map.torn", 0)
   Fs.files["t/map.0"].extend("\n1 2 torn")
   var target = open("t")
-  target.read_middle(:good, "ab")
+  read_middle(edit target, :good, "ab")
   expect Log.lines.any(line => line.contains("couldn't be saved in map.torn"))
 }
 
@@ -591,8 +552,8 @@ fn cut_to(name: Str, size: Int?) {
 test "whatever a copy has lost, init is advised just where it would succeed" {
   stage = each("new", "begun", "compacted")
   var target = opened()
-  if stage == "compacted" { target.journal.set_checkpoint_size(1) }
-  if stage != "new" { target.read_middle(:good, "ab") }
+  if stage == "compacted" { compact_at_each_save(edit target) }
+  if stage != "new" { read_middle(edit target, :good, "ab") }
   _ = take target
 
   // The journal's first line has 15 bytes.
@@ -621,35 +582,31 @@ test "whatever a copy has lost, init is advised just where it would succeed" {
   expect advice == "{Refusal.not_set_up}"
 }
 
-fn Capture.choose_middle(edit self, source: Source, text: Str) {
-  @choose([Choice { block: 1, source, bytes: text.bytes }])
-}
-
 test "a choice outlasts a doubtful reading and a compaction, but not a good reading" {
   var target = opened()
-  target.read_middle(:doubtful, "ab")
-  target.read_middle(:doubtful, "cd")
-  if each(true, false) { target.journal.set_checkpoint_size(1) }
+  read_middle(edit target, :doubtful, "ab")
+  read_middle(edit target, :doubtful, "cd")
+  if each(true, false) { compact_at_each_save(edit target) }
   (source, held) = each((Source.numbered(1), "ab"), (Source.vote([1, 2]), "ad"))
-  target.choose_middle(source, held)
-  target.read_middle(:doubtful, "ef")
+  choose_middle(edit target, source, held)
+  read_middle(edit target, :doubtful, "ef")
   _ = take target
 
   var reopened = open("t")
   expect Fs.files["t/image"] == "\0\0{held}\0\0".bytes and Fs.files["t/readings/1.3"] == "ef"
   expect reopened.ledger.choices.get(1) == source
 
-  reopened.read_middle(:good, "gh")
+  read_middle(edit reopened, :good, "gh")
   expect Fs.files["t/image"] == "\0\0gh\0\0" and inspect("t").choices.is_empty()
 }
 
 test "a vote accounts for its own bytes alone, and only while it's the choice" {
   var target = opened()
-  target.read_middle(:doubtful, "ab")
-  target.choose_middle(:vote([1]), "vv")
+  read_middle(edit target, :doubtful, "ab")
+  choose_middle(edit target, :vote([1]), "vv")
   held = each("zz", "vv")
   if held == "vv" {
-    target.choose_middle(each(Source.numbered(1), Source.latest(1)), "ab")
+    choose_middle(edit target, each(Source.numbered(1), Source.latest(1)), "ab")
   }
 
   io.open_to_write("t/image").write_at(2, held)
@@ -658,13 +615,13 @@ test "a vote accounts for its own bytes alone, and only while it's the choice" {
 
 test "a vote that votes/ couldn't take isn't recorded, and so doesn't hold up a capture" {
   var target = opened()
-  target.read_middle(:doubtful, "ab")
-  target.choose_middle(:vote([1]), "ab")
+  read_middle(edit target, :doubtful, "ab")
+  choose_middle(edit target, :vote([1]), "ab")
   file_details.chmod(each("t/votes", "t/votes/1"), 0o555)
   earlier = inspect("t")
-  expect target.choose_middle(:vote([1]), "cd") fails io.Error { reason: :denied, .. }
+  expect choose_middle(edit target, :vote([1]), "cd") fails io.Error { reason: :denied, .. }
   expect inspect("t") == earlier
-  target.read_middle(:good, "ef")
+  read_middle(edit target, :good, "ef")
 }
 
 test "a power cut or a failure at any step of a choice leaves all of it or none" {
@@ -673,17 +630,17 @@ test "a power cut or a failure at any step of a choice leaves all of it or none"
   target.charge(Span { first: 0, count: 1 })
   target.deliver([Reading { block: 0, verdict: :good, bytes: "g".repeat(size).bytes }])
   target.save()
-  target.read_middle(:doubtful, "a".repeat(size))
-  target.read_middle(:doubtful, "b".repeat(size))
-  target.choose_middle(:vote([1]), "v".repeat(size))
-  target.journal.set_checkpoint_size(1)
+  read_middle(edit target, :doubtful, "a".repeat(size))
+  read_middle(edit target, :doubtful, "b".repeat(size))
+  choose_middle(edit target, :vote([1]), "v".repeat(size))
+  compact_at_each_save(edit target)
 
   (source, letter) =
     each((Source.vote([1, 2]), "w"), (Source.numbered(1), "a"), (Source.latest(2), "b"))
   map = copy target.ledger.map
   var has_succeeded = false
   with_each_fault(() => {
-    target.choose_middle(source, letter.repeat(size))
+    choose_middle(edit target, source, letter.repeat(size))
     has_succeeded = true
   })
 
