@@ -15,8 +15,9 @@ import unix
 import server/wal
 import ./block_map { Block, Run }
 import ./home { Home }
+import ./kept_readings
 import ./ledger { Choice, Ledger, Record, replay }
-import ./readings { Kept, Readings }
+import ./readings
 import ./tally { Tally }
 import ./tape { BlockSize, Reading, Span, Tape }
 import ./votes
@@ -40,31 +41,11 @@ pub Refusal is Shown {
   fn text(self) -> LogLine { @message }
 }
 
-// The reading that should have had this name waits in the journal until the name is free.
-pub data NameTaken { file: Path }
-
-pub NameTaken is Shown {
-  fn text(self) -> LogLine {
-    "{@file} holds some other reading, so move it aside and run again"
-  }
-}
-
 pub data Unaccounted { block: Int }
 
 pub Unaccounted is Shown {
   fn text(self) -> LogLine {
     "block {@block} of the image has bytes that neither the map nor readings/ accounts for"
-  }
-}
-
-pub type Unusable = no_readings(block: Int) | wrong_size(block: Int, attempt: Int)
-
-pub Unusable is Shown {
-  fn text(self) -> LogLine {
-    match self {
-      :no_readings(block) => "block {block} has no readings left in readings/"
-      :wrong_size(block, attempt) => "reading {attempt} of block {block} has the wrong size"
-    }
   }
 }
 
@@ -93,12 +74,6 @@ pub Halted is Shown {
 fn map_path(folder: Path, number: Int) -> Path { "{folder}/{journal_name}.{number}" }
 fn image_path(folder: Path) -> Path { "{folder}/{image_name}" }
 
-fn reading_name(block: Int, attempt: Int) -> Text { "{block}.{attempt}" }
-
-fn reading_path(folder: Path, block: Int, attempt: Int) -> Path {
-  "{folder}/readings/{reading_name(block, attempt)}"
-}
-
 pub fn create(folder: Path, shape: Tape) {
   io.make_folders(folder)
   home = Home.open(folder)
@@ -123,7 +98,7 @@ fn has_part_of_a_capture(folder: Path) -> Bool {
   needed: List<Path> = [
     image_path(folder),
     "{folder}/{copy_name}",
-    "{folder}/readings",
+    kept_readings.path(folder),
     votes.path(folder),
   ]
   needed.any(path => io.exists(path)) or tally.would_be_lost(folder) or has_half_a_map(folder)
@@ -200,38 +175,9 @@ fn check_image(folder: Path, shape: Tape) {
   if io.stat(image_path(folder))?.size != shape.size() { fail Refusal.image_changed }
 }
 
-// Reads a block's files in readings/. An attempt has none if it gave no bytes, or it was deleted.
-pub fn kept_readings(folder: Path, state: Ledger, block: Int) -> Readings {
-  var kept = List<Kept>()
-  for attempt in 1..=state.map.blocks[block].attempts {
-    file = reading_path(folder, block, attempt)
-    contents = io.read(file, max_bytes: state.tape.block_size) catch e {
-      if e.reason is :missing { continue }
-      if e.reason is :too_large { fail Unusable.wrong_size(block, attempt) }
-      fail e
-    }
-
-    if contents.size != state.tape.block_size { fail Unusable.wrong_size(block, attempt) }
-    kept.push(Kept { attempt, bytes: contents })
-  }
-
-  if kept.is_empty() { fail Unusable.no_readings(block) }
-  Readings { kept }
-}
-
 pub fn held_bytes(folder: Path, shape: Tape, block: Int) -> List<u8> {
   image = io.open(image_path(folder))
   image.read_exact(block * shape.block_size, shape.block_size) else fail Refusal.image_changed
-}
-
-// Returns the bytes of the block's vote, if that's its choice.
-pub fn vote_of(folder: Path, state: Ledger, block: Int) -> List<u8>? {
-  if state.choices.get(block) is not some(:vote(_)) { return none }
-
-  // Until it's saved, votes/ may still have an earlier one.
-  at = state.unwritten.partition_point(choice => choice.block < block)
-  if state.unwritten.get(at) is some(choice) and choice.block == block { return choice.bytes }
-  contents_of(votes.file_path(folder, block))
 }
 
 // An open capture.
@@ -515,21 +461,11 @@ pub fn check_replaceable(home: Home, state: Ledger, span: Span) {
   for block in span.first..span.end() {
     held = image.read_exact(block * size, size) else fail Refusal.image_changed
     if held.all(byte => byte == 0) { continue }
-    if vote_of(home.path, state, block) == held { continue }
-    if not is_kept(home.path, block, state.map.blocks[block].attempts, held) {
+    if votes.load(home.path, state, block) == held { continue }
+    if not kept_readings.has(home.path, block, state.map.blocks[block].attempts, held) {
       fail Unaccounted { block }
     }
   }
-}
-
-fn is_kept(folder: Path, block: Int, attempts: Int, held: [u8]) -> Bool {
-  for attempt in reverse 1..=attempts {
-    if contents_of(reading_path(folder, block, attempt)) is some(kept) and kept == held {
-      return true
-    }
-  }
-
-  false
 }
 
 // A reading may double in the journal, and goes to the image and perhaps to a file of its own.
@@ -671,7 +607,7 @@ fn write_unsaved(home: Home, state: Ledger) -> io.File {
     files.read,
     io.Folder.open_to_write,
     io.File.write_at,
-    keep_reading,
+    kept_readings.save,
     votes.save,
   ]
 
@@ -683,7 +619,7 @@ fn write_unsaved(home: Home, state: Ledger) -> io.File {
       (reading.verdict is :bad
           or is_behind_choice
           or io.File.write_at(_, offset, reading.bytes) returned _)
-        and (reading.verdict is not :doubtful or keep_reading(_, reading, _) returned _)
+        and (reading.verdict is not :doubtful or kept_readings.save(_, reading, _) returned _)
     }
   }
 
@@ -703,7 +639,7 @@ fn write_unsaved(home: Home, state: Ledger) -> io.File {
   for reading in state.unsaved {
     if reading.verdict is :bad { continue }
     if reading.verdict is :doubtful {
-      keep_reading(home, reading, state.map.blocks[reading.block].attempts)
+      kept_readings.save(home, reading, state.map.blocks[reading.block].attempts)
       if state.choices.has(reading.block) { continue }
     }
 
@@ -716,44 +652,4 @@ fn write_unsaved(home: Home, state: Ledger) -> io.File {
   }
 
   image
-}
-
-fn keep_reading(home: Home, reading: Reading, attempt: u8) {
-  // A file is only saved under a free name, or over the very same bytes.
-  claim before io.Folder.save(within, name, written, _, _) {
-    (any io.Folder.read(from, file, _) failed problem {
-      from.name == within.name and file == name and problem.reason is :missing
-    })
-      or any io.Folder.read(from, file, _) returned kept {
-        from.name == within.name and file == name and kept == written
-      }
-  }
-
-  claim if succeeds { io.Folder.save(_, _, reading.bytes, _, true) returned _ }
-  claim never uses files except [files.read, Home.subfolder, io.Folder.save]
-
-  subfolder = home.subfolder("readings")
-  name = reading_name(reading.block, attempt)
-  has_other_bytes = (subfolder.read(name)
-      != reading.bytes) catch io.Error { reason: :missing, .. } {
-    false
-  }
-
-  if has_other_bytes {
-    fail NameTaken { file: reading_path(home.path, reading.block, attempt) }
-  }
-
-  // If an interrupted save left the same bytes there, their name may not be synced yet.
-  subfolder.save(name, reading.bytes)
-}
-
-fn contents_of(file: Path) -> List<u8>? {
-  claim if succeeds {
-    match result {
-      some(contents) => io.read(file, _) returned contents
-      none => any io.read(path, _) failed problem { path == file and problem.reason is :missing }
-    }
-  }
-
-  io.read(file) catch io.Error { reason: :missing, .. } { none }
 }

@@ -13,30 +13,6 @@ with Process = FakeProcess.new()
 
 pub fn compact_at_each_save(edit target: Capture) { target.journal.set_checkpoint_size(1) }
 
-test "the image has the latest reading, and the doubtful ones are all kept" {
-  var target = opened()
-  read_middle(edit target, :doubtful, "ab")
-  read_middle(edit target, :doubtful, "cd")
-  read_middle(edit target, :bad, "")
-  expect Fs.files["t/image"] == "\0\0cd\0\0" and not inspect("t").map.is_confirmed(1)
-
-  read_middle(edit target, :good, "ef")
-  expect Fs.files["t/image"] == "\0\0ef\0\0" and inspect("t").map.is_confirmed(1)
-  expect Fs.files["t/readings/1.1"] == "ab" and Fs.files["t/readings/1.2"] == "cd"
-}
-
-test "a file in readings/ is never replaced, and the reading that wanted its name isn't lost" {
-  var target = opened()
-  Fs.files["t/readings/1.1"] = copy "ab".bytes
-  expect read_middle(edit target, :doubtful, "cd") fails NameTaken { .. }
-  _ = take target
-  expect open("t") fails NameTaken { .. }
-
-  io.rename("t/readings/1.1", "t/readings/aside")
-  _ = open("t")
-  expect Fs.files["t/readings/aside"] == "ab" and Fs.files["t/readings/1.1"] == "cd"
-}
-
 test "a block is only charged if its bytes in the image are blank, or are kept in readings/" {
   var target = opened()
   history = each("", "x", "?", "?x", "x?")
@@ -598,30 +574,6 @@ test "a choice outlasts a doubtful reading and a compaction, but not a good read
 
   read_middle(edit reopened, :good, "gh")
   expect Fs.files["t/image"] == "\0\0gh\0\0" and inspect("t").choices.is_empty()
-}
-
-test "a vote accounts for its own bytes alone, and only while it's the choice" {
-  var target = opened()
-  read_middle(edit target, :doubtful, "ab")
-  choose_middle(edit target, :vote([1]), "vv")
-  held = each("zz", "vv")
-  if held == "vv" {
-    choose_middle(edit target, each(Source.numbered(1), Source.latest(1)), "ab")
-  }
-
-  io.open_to_write("t/image").write_at(2, held)
-  expect target.charge(Span { first: 1, count: 1 }) fails Unaccounted { block: 1 }
-}
-
-test "a vote that votes/ couldn't take isn't recorded, and so doesn't hold up a capture" {
-  var target = opened()
-  read_middle(edit target, :doubtful, "ab")
-  choose_middle(edit target, :vote([1]), "ab")
-  file_details.chmod(each("t/votes", "t/votes/1"), 0o555)
-  earlier = inspect("t")
-  expect choose_middle(edit target, :vote([1]), "cd") fails io.Error { reason: :denied, .. }
-  expect inspect("t") == earlier
-  read_middle(edit target, :good, "ef")
 }
 
 test "a power cut or a failure at any step of a choice leaves all of it or none" {

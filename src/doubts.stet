@@ -2,9 +2,11 @@
 import ./block_range { BlockRange }
 import ./capture { Capture }
 import ./home { Home }
+import ./kept_readings
 import ./ledger { Choice, Ledger }
 import ./readings { Readings, Source }
 import ./tape { Span }
+import ./votes
 
 // What the user wants each block to hold.
 pub type Wish = numbered(attempt: Size) | vote | latest
@@ -52,7 +54,7 @@ pub fn compare(folder: Path, range: BlockRange?) -> List<Text> {
   }
 
   doubtful_blocks(state, range).map(block => {
-    found = capture.kept_readings(folder, state, block)
+    found = kept_readings.load(folder, state, block)
     found.line(block, source_held(folder, state, block, found))
   })
 }
@@ -89,7 +91,7 @@ pub fn choose(folder: Path, range: BlockRange?, wish: Wish) -> List<Text> {
   for batch in blocks.chunks(capture.batch_bytes.ceil_div(target.ledger.tape.block_size)) {
     var choices = List<Choice>()
     for block in batch {
-      found = capture.kept_readings(folder, target.ledger, block)
+      found = kept_readings.load(folder, target.ledger, block)
       choice = choice_for(block, found, wish)
       lines.push(found.line(block, choice.source))
       choices.push(choice)
@@ -113,7 +115,7 @@ fn check_settable(home: Home, state: Ledger, block: Int, wish: Wish) {
     any capture.check_replaceable(_, _, span) returned _ { span.first == block }
   }
 
-  found = capture.kept_readings(home.path, state, block)
+  found = kept_readings.load(home.path, state, block)
   if wish is :numbered(_) { _ = choice_for(block, found, wish) }
   capture.check_replaceable(home, state, Span { first: block, count: 1 })
 }
@@ -156,7 +158,7 @@ fn source_held(folder: Path, state: Ledger, block: Int, found: Readings) -> Sour
   is_held = match source {
     :latest(attempt) | :numbered(attempt) =>
       found.kept.any(kept => kept.attempt == attempt and kept.bytes == held)
-    :vote(_) => capture.vote_of(folder, state, block) == held
+    :vote(_) => votes.load(folder, state, block) == held
   }
 
   if is_held { source } else { none }

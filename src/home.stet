@@ -58,3 +58,15 @@ pub fn Home.resolve(self, name: Literal) -> Text {
   @check_in_place()
   target.strip_prefix("{top}/") else fail @handle.error(name, :denied)
 }
+
+// Returns none if the file is missing.
+pub fn contents_of(file: Path) -> List<u8>? {
+  claim if succeeds {
+    match result {
+      some(contents) => io.read(file, _) returned contents
+      none => any io.read(path, _) failed problem { path == file and problem.reason is :missing }
+    }
+  }
+
+  io.read(file) catch io.Error { reason: :missing, .. } { none }
+}

@@ -2,12 +2,23 @@
 // and can't be counted again once one of its readings is deleted, so this is how we know it in the
 // image. Only the map says whether it's still the block's choice.
 import io
-import ./home { Home }
+import ./home { Home, contents_of }
+import ./ledger { Ledger }
 
 const name: Literal = "votes"
 
 pub fn path(folder: Path) -> Path { "{folder}/{name}" }
 pub fn file_path(folder: Path, block: Int) -> Path { "{folder}/{name}/{block}" }
+
+// Returns the bytes of the block's vote, if that's its choice.
+pub fn load(folder: Path, state: Ledger, block: Int) -> List<u8>? {
+  if state.choices.get(block) is not some(:vote(_)) { return none }
+
+  // Until it's saved, votes/ may still have an earlier one.
+  at = state.unwritten.partition_point(choice => choice.block < block)
+  if state.unwritten.get(at) is some(choice) and choice.block == block { return choice.bytes }
+  contents_of(file_path(folder, block))
+}
 
 // A vote that was recorded but couldn't be saved would hold up every capture, so this comes first.
 pub fn prepare(home: Home, blocks: [Int]) {
