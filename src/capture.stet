@@ -15,39 +15,20 @@ import unix
 import server/wal
 import ./block_map { Block, Run }
 import ./home { Home }
+import ./image
 import ./kept_readings
 import ./ledger { Choice, Ledger, Record, replay }
 import ./readings
+import ./refusal { Refusal }
 import ./tally { Tally }
 import ./tape { BlockSize, Reading, Span, Tape }
 import ./votes
 
 const journal_name = "map"
-const image_name: Literal = "image"
 const copy_name: Literal = "image.new"
 
 // Readings or choices are saved whenever this many bytes of them are waiting.
 pub const batch_bytes = 4 << 20
-
-pub table Refusal | message: LogLine {
-  not_set_up      | "there's no capture in that folder, so run init first"
-  taken           | "that folder already holds a capture, or part of one"
-  in_use          | "that capture is in use by another run, or by its reader"
-  image_changed   | "the image is missing or has changed size, so the map no longer describes it"
-  cut_short       | "the map has lost its end or its tally, as in an unfinished copy of the folder"
-}
-
-pub Refusal is Shown {
-  fn text(self) -> LogLine { @message }
-}
-
-pub data Unaccounted { block: Int }
-
-pub Unaccounted is Shown {
-  fn text(self) -> LogLine {
-    "block {@block} of the image has bytes that neither the map nor readings/ accounts for"
-  }
-}
 
 pub data NoRoom { span: Span, needed: Int }
 
@@ -72,7 +53,6 @@ pub Halted is Shown {
 }
 
 fn map_path(folder: Path, number: Int) -> Path { "{folder}/{journal_name}.{number}" }
-fn image_path(folder: Path) -> Path { "{folder}/{image_name}" }
 
 pub fn create(folder: Path, shape: Tape) {
   io.make_folders(folder)
@@ -96,7 +76,7 @@ pub fn create(folder: Path, shape: Tape) {
 // Whether the folder rules out `init`, even if no record can be read from it.
 fn has_part_of_a_capture(folder: Path) -> Bool {
   needed: List<Path> = [
-    image_path(folder),
+    image.path(folder),
     "{folder}/{copy_name}",
     kept_readings.path(folder),
     votes.path(folder),
@@ -159,7 +139,7 @@ pub fn inspect(folder: Path) -> Ledger {
 
     found = state else fail no_records
     if is_cut_short(found, tallied) { fail Refusal.cut_short }
-    if has_begun(found) { check_image(folder, found.tape) }
+    if has_begun(found) { image.check_size(folder, found.tape) }
     return found
   }
 }
@@ -170,15 +150,6 @@ fn is_cut_short(state: Ledger, tallied: Int?) -> Bool {
 }
 
 fn has_begun(state: Ledger) -> Bool { state.map.blocks.any(block => block.attempts > 0) }
-
-fn check_image(folder: Path, shape: Tape) {
-  if io.stat(image_path(folder))?.size != shape.size() { fail Refusal.image_changed }
-}
-
-pub fn held_bytes(folder: Path, shape: Tape, block: Int) -> List<u8> {
-  image = io.open(image_path(folder))
-  image.read_exact(block * shape.block_size, shape.block_size) else fail Refusal.image_changed
-}
 
 // An open capture.
 pub unique type Capture {
@@ -235,7 +206,7 @@ fn recover(take home: Home, take lock: io.Lock) -> Capture {
   // What was replayed may not last if the journal had no room for its copy of it.
   if not journal.is_ok() { fail io.error(home.path, :full) }
 
-  if not has_begun(found) { make_image(home, found.tape) }
+  if not has_begun(found) { image.make(home, found.tape) }
   if found.is_syncing {
     replace_image_with_copy(home, found.tape) catch e {
       discard_copy(home)
@@ -264,13 +235,6 @@ fn Capture.update_tally(edit self) {
   @tally.set(@ledger.record_count)
 }
 
-fn make_image(home: Home, shape: Tape) {
-  image = home.open_to_write(image_name)
-  if image.size() == 0 { image.resize(shape.size()) }
-  check_image(home.path, shape)
-  image.sync()
-}
-
 // After a failed sync, the holes that were being filled may never reach the disk, even if they're
 // written and synced again. Only a new file is safe.
 fn replace_image_with_copy(home: Home, shape: Tape) {
@@ -278,12 +242,12 @@ fn replace_image_with_copy(home: Home, shape: Tape) {
   claim before io.Folder.rename(within, from, to, _, into) {
     within.name == home.handle.name
       and into is none
-      and to == image_name
+      and to == image.name
       and is_copied(home.handle.name_of(to), home.handle.name_of(from), shape.size())
       and after io.File.write_at(_, _, _) returned _ { is_synced(home.handle.name_of(from)) }
   }
 
-  claim if succeeds { io.Folder.rename(_, _, image_name, true, _) returned _ }
+  claim if succeeds { io.Folder.rename(_, _, image.name, true, _) returned _ }
 
   // The original isn't touched.
   claim before io.File.write_at(file, _, _) { file.name == home.handle.name_of(copy_name) }
@@ -296,14 +260,14 @@ fn replace_image_with_copy(home: Home, shape: Tape) {
   }
 
   Log.line("the last run ended while it was syncing the image, so making a fresh copy of that")
-  original = home.open_to_write(image_name, create: false)
+  original = home.open_to_write(image.name, create: false)
   home.handle.remove(copy_name)
-  fresh = home.handle.create_new(copy_name, replacing: home.resolve(image_name))
+  fresh = home.handle.create_new(copy_name, replacing: home.resolve(image.name))
   fresh.resize(shape.size())
   copy_sparsely(original, fresh, shape.size())
   fresh.sync()
   fresh.close()
-  home.handle.rename(copy_name, image_name)
+  home.handle.rename(copy_name, image.name)
 }
 
 // A copy that failed may have filled the disk.
@@ -436,36 +400,14 @@ pub fn Capture.charge(edit self, span: Span) {
   claim before Capture.record(_, _) {
     check_size_limit(old @home.path, (old @ledger).tape, span.count) returned _
       and check_room(_, span, (old @ledger).tape.block_size) returned _
-      and check_replaceable(old @home, old @ledger, span) returned _
+      and image.check_replaceable(old @home, old @ledger, span) returned _
   }
 
   check_size_limit(@home.path, @ledger.tape, span.count)
   check_room(@lock, span, @ledger.tape.block_size)
-  check_replaceable(@home, @ledger, span)
+  image.check_replaceable(@home, @ledger, span)
   @home.check_in_place()
   @record(:charged(span))
-}
-
-// If the map is older than the image, or readings/ has lost a file, the image may have the only
-// copy of a reading. So a block is only read or chosen if it holds zeros, a kept reading or its
-// vote.
-pub fn check_replaceable(home: Home, state: Ledger, span: Span) {
-  claim never uses files except [files.read, io.Folder.open_to_write]
-  claim before io.Folder.open_to_write(_, _, creates, _, _) { not creates }
-
-  check_image(home.path, state.tape)
-
-  // Opening it to write means that no attempt is charged for an image that we may only read.
-  image = home.open_to_write(image_name, create: false)
-  size = state.tape.block_size
-  for block in span.first..span.end() {
-    held = image.read_exact(block * size, size) else fail Refusal.image_changed
-    if held.all(byte => byte == 0) { continue }
-    if votes.load(home.path, state, block) == held { continue }
-    if not kept_readings.has(home.path, block, state.map.blocks[block].attempts, held) {
-      fail Unaccounted { block }
-    }
-  }
 }
 
 // A reading may double in the journal, and goes to the image and perhaps to a file of its own.
@@ -545,14 +487,14 @@ pub fn Capture.save(edit self) {
     if record is :saved {
       write_unsaved(old @home, old @ledger) returned _
         and after io.File.write_at(_, _, _) returned _ {
-          is_synced((old @home).handle.name_of(image_name))
+          is_synced((old @home).handle.name_of(image.name))
         }
     }
   }
 
   // If that sync fails, the next run has to know of it.
   claim before io.File.sync(file) {
-    if file.name == (old @home).handle.name_of(image_name) {
+    if file.name == (old @home).handle.name_of(image.name) {
       Capture.record(_, Record.syncing) returned _
     }
   }
@@ -570,9 +512,9 @@ pub fn Capture.save(edit self) {
 
   if @failure is some(earlier) { fail earlier }
   if @ledger.is_settled() { return }
-  image = write_unsaved(@home, @ledger)
+  image_file = write_unsaved(@home, @ledger)
   @record(:syncing)
-  image.sync() catch e {
+  image_file.sync() catch e {
     @failure = Halted { reason: "{e}" }
     fail e
   }
@@ -583,12 +525,12 @@ pub fn Capture.save(edit self) {
 
 // It's safe to repeat this after a crash, since it writes the same bytes to the same places.
 fn write_unsaved(home: Home, state: Ledger) -> io.File {
-  claim if succeeds { result.name == home.handle.name_of(image_name) }
+  claim if succeeds { result.name == home.handle.name_of(image.name) }
 
   // Each write is one whole reading, at its own block of the image, which isn't confirmed. Only a
   // good one replaces a choice. Or else it's one whole choice, at its own block, which is doubtful.
   claim before io.File.write_at(file, offset, written) {
-    file.name == home.handle.name_of(image_name)
+    file.name == home.handle.name_of(image.name)
       and written.size == state.tape.block_size
       and ((any reading in state.unsaved {
         offset == reading.block * state.tape.block_size
@@ -634,8 +576,8 @@ fn write_unsaved(home: Home, state: Ledger) -> io.File {
   }
 
   // The image is opened each time, so that we notice if it has been removed during the run.
-  check_image(home.path, state.tape)
-  image = home.open_to_write(image_name, create: false)
+  image.check_size(home.path, state.tape)
+  image_file = home.open_to_write(image.name, create: false)
   for reading in state.unsaved {
     if reading.verdict is :bad { continue }
     if reading.verdict is :doubtful {
@@ -643,13 +585,13 @@ fn write_unsaved(home: Home, state: Ledger) -> io.File {
       if state.choices.has(reading.block) { continue }
     }
 
-    image.write_at(reading.block * state.tape.block_size, reading.bytes)
+    image_file.write_at(reading.block * state.tape.block_size, reading.bytes)
   }
 
   for choice in state.unwritten {
     if choice.source is :vote(_) { votes.save(home, choice.block, choice.bytes) }
-    image.write_at(choice.block * state.tape.block_size, choice.bytes)
+    image_file.write_at(choice.block * state.tape.block_size, choice.bytes)
   }
 
-  image
+  image_file
 }

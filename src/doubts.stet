@@ -2,6 +2,7 @@
 import ./block_range { BlockRange }
 import ./capture { Capture }
 import ./home { Home }
+import ./image
 import ./kept_readings
 import ./ledger { Choice, Ledger }
 import ./readings { Readings, Source }
@@ -112,12 +113,12 @@ fn blocks_to_set(state: Ledger, range: BlockRange?) -> List<Int> {
 
 fn check_settable(home: Home, state: Ledger, block: Int, wish: Wish) {
   claim if succeeds {
-    any capture.check_replaceable(_, _, span) returned _ { span.first == block }
+    any image.check_replaceable(_, _, span) returned _ { span.first == block }
   }
 
   found = kept_readings.load(home.path, state, block)
   if wish is :numbered(_) { _ = choice_for(block, found, wish) }
-  capture.check_replaceable(home, state, Span { first: block, count: 1 })
+  image.check_replaceable(home, state, Span { first: block, count: 1 })
 }
 
 fn choice_for(block: Int, found: Readings, wish: Wish) -> Choice {
@@ -153,7 +154,7 @@ fn doubtful_blocks(state: Ledger, range: BlockRange?) -> List<Int> {
 
 // Returns none if the image doesn't have the bytes that it should.
 fn source_held(folder: Path, state: Ledger, block: Int, found: Readings) -> Source? {
-  held = capture.held_bytes(folder, state.tape, block)
+  held = image.read_block(folder, state.tape, block)
   source = state.choices.get(block) else Source.latest(found.latest().attempt)
   is_held = match source {
     :latest(attempt) | :numbered(attempt) =>

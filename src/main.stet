@@ -8,6 +8,7 @@ import ./block_range { BlockRange }
 import ./capture
 import ./doubts { Wish }
 import ./home
+import ./image
 import ./reader { Reader }
 import ./report
 import ./session
@@ -38,10 +39,10 @@ claim never uses files except [
   capture.create,
   home.Home.open,
   capture.take_lock,
-  capture.make_image,
+  image.make,
   capture.replace_image_with_copy,
   capture.discard_copy,
-  capture.check_replaceable,
+  image.check_replaceable,
   capture.write_unsaved,
   capture.Capture.record,
   capture.Capture.update_tally,

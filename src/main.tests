@@ -4,12 +4,13 @@ import server/scenarios {
 }
 import ./fake_drive { Drive, FakeDrive }
 import ./machine { with_machine }
+import ./refusal { Refusal }
 
 with Drive = FakeDrive {}
 
 const init = "init t --blocks 8 --block-size 4 --allowance 3"
 
-fn refusal(reason: capture.Refusal) -> CommandResult {
+fn refusal(reason: Refusal) -> CommandResult {
   CommandResult { exit_code: 1, stderr: "tapesave: {reason}\n" }
 }
 

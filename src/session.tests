@@ -10,6 +10,7 @@ import server/scenarios {
 import ./ledger { Ledger }
 import ./fake_drive { Drive, FakeDrive }
 import ./machine { expect_refused, on_disk, printed, with_machine, with_tape }
+import ./refusal { Refusal }
 
 with Drive = FakeDrive {}
 
@@ -196,7 +197,7 @@ test "a map that has been cut short is refused, until the rest of it is copied" 
     half = whole.first_items(whole.size / 2)
     write_file("t/map.0", half)
     for line in [command("..........?."), "plan t", "report t"] {
-      expect run_command(line).stderr.ends_with("tapesave: {capture.Refusal.cut_short}\n")
+      expect run_command(line).stderr.ends_with("tapesave: {Refusal.cut_short}\n")
     }
 
     expect read_file_bytes("t/map.0") == half
@@ -214,7 +215,7 @@ test "a copy that ran out of room, and so has an empty tally, is refused" with s
     write_file("t/tally", "")
     result = run_command(command("..........?."))
     expect read_file("t/image")?.ends_with("<10><11>") == true
-    expect result.stderr.ends_with("tapesave: {capture.Refusal.cut_short}\n")
+    expect result.stderr.ends_with("tapesave: {Refusal.cut_short}\n")
   })
 }
 

@@ -1,8 +1,9 @@
 import file_details
 import system { FakeDisk, FakeLog }
 import unix { FakeProcess }
-import ./capture { Unaccounted }
+import ./capture
 import ./fake_folder { choose_middle, opened, read_middle }
+import ./image { Unaccounted }
 import ./readings { Source }
 import ./tape { Span }
 
