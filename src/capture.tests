@@ -3,15 +3,17 @@ import file_details
 import system { FakeDisk, FakeLog }
 import unix { FakeProcess }
 import ./fake_folder {
-  choose_middle, image_of, most_steps, opened, read_middle, reading_of, with_each_fault,
+  capture_until_sync_fails, choose_middle, expect_recovered, image_of, opened, read_middle,
+  reading_of, with_each_fault,
 }
 import ./readings { Source }
-import ./tape { Verdict }
 
 with Fs, Disk, FileInfo, FileControl = FakeDisk.new(), Log = FakeLog.new()
 with Process = FakeProcess.new()
 
+// Other modules' tests use these two, which reach a capture's private parts.
 pub fn compact_at_each_save(edit target: Capture) { target.journal.set_checkpoint_size(1) }
+pub fn begin_sync(edit target: Capture) { target.record(:syncing) }
 
 test "a long attempt is saved as it goes, and the journal is compacted" {
   var target = opened(batch_bytes)
@@ -19,145 +21,6 @@ test "a long attempt is saved as it goes, and the journal is compacted" {
   target.deliver([Reading { block: 0, verdict: :good, bytes: List.filled(batch_bytes, u8(7)) }])
   expect target.ledger.map.is_confirmed(0) and inspect("t") == target.ledger
   expect Fs.files["t/map.0"].size + Fs.files["t/map.1"].size < batch_bytes
-}
-
-// Reads each block once. The run ends when the image's sync fails for the last one, which is good.
-fn capture_until_sync_fails(picture: Str, block_size: tape.BlockSize) {
-  // The journal is synced first, and more than once if its file has to grow.
-  for journal_syncs in 1..=4 {
-    io.remove_tree("t")
-    create("t", Tape { blocks: picture.size, block_size, allowance: 1 })
-    var target = open("t")
-    for block in 0..picture.size {
-      target.save()
-      target.charge(Span { first: block, count: 1 })
-      target.deliver([reading_of(picture, block, block_size)])
-    }
-
-    Fs.syncs_before_failure = journal_syncs
-    target.save() catch e {
-      Fs.syncs_before_failure = none
-      if e is not io.Error(_) { continue }
-      expect inspect("t").is_syncing
-      return
-    }
-
-    break
-  }
-
-  panic("the image's sync didn't fail")
-}
-
-fn expect_recovered(picture: Str, block_size: Int) {
-  _ = open("t")
-  Disk.restart(0)
-  is_intact = Fs.files["t/image"] == image_of(picture, block_size)
-  expect is_intact
-  expect inspect("t").map.is_confirmed(picture.size - 1)
-}
-
-test "the fresh copy of the image has every confirmed and doubtful block" (blocks: List<Verdict>) {
-  picture = blocks.map(verdict => [".", "?", "x"][Int(verdict)]).join("") + "."
-  capture_until_sync_fails(picture, 1500)
-  expect_recovered(picture, 1500)
-}
-
-test "the image is copied if its sync fails just after the journal's file has grown" {
-  picture = ".".repeat(25) + "???" + ".".repeat(28)
-  capture_until_sync_fails(picture, 1500)
-  expect_recovered(picture, 1500)
-}
-
-test "the fresh copy of the image has the whole of a run that's copied in pieces" {
-  block_size = batch_bytes * 3 / 4 + 1
-  capture_until_sync_fails("x...??.", block_size)
-  expect_recovered("x...??.", block_size)
-}
-
-test "recovery keeps a missing block that was mended by hand" {
-  capture_until_sync_fails("...x.", 4)
-  io.open_to_write("t/image").write_at(12, "mine")
-  expect open("t").ledger.map.blocks[3] == Block { attempts: 1, state: :failed }
-  expect Fs.files["t/image"][12..16] == "mine"
-}
-
-test "recovery keeps the blocks that a map from a backup doesn't know, and none is charged" {
-  var target = opened()
-  target.charge(Span { first: 0, count: 1 })
-  target.deliver([Reading { block: 0, verdict: :good, bytes: "ab".bytes }])
-  target.record(:syncing)
-  _ = take target
-  (map, count) = (io.read("t/map.0"), io.read("t/tally"))
-
-  var finished = open("t")
-  read_middle(edit finished, :good, "cd")
-  _ = take finished
-  io.save("t/map.0", map)
-  io.save("t/tally", count)
-
-  var restored = open("t")
-  expect Fs.files["t/image"] == "abcd\0\0"
-  expect restored.charge(Span { first: 1, count: 2 }) fails image.Unaccounted { block: 1 }
-  expect inspect("t").map.blocks[1] == Block {}
-}
-
-type SmallSize = Int where 1 <= it <= 5000
-
-test "whatever the image holds, recovery changes only the block that was waiting" (
-  blocks: [Verdict; 5],
-  block_size: SmallSize,
-  edits: List<(u16, u8)>,
-) {
-  capture_until_sync_fails(
-    blocks.map(verdict => [".", "?", "x"][Int(verdict)]).join("") + ".",
-    block_size,
-  )
-  waiting = reading_of("......", 5, block_size)
-  image = io.open_to_write("t/image")
-  for (at, byte) in edits { image.write_at(Int(at) % (6 * block_size), [byte]) }
-
-  expected = concat([image.read_all()[..5 * block_size], waiting.bytes])
-  map = inspect("t").map
-  expect open("t").ledger.map.blocks[..5] == map.blocks[..5]
-  Disk.restart(0)
-  is_intact = Fs.files["t/image"] == expected
-  expect is_intact
-}
-
-test "the copy writes just the pages that aren't all zeros" (marks: [u16?; 6]) {
-  var original = List.filled(6 * 4096, u8(0))
-  for page, mark in marks {
-    if mark is some(at) { original[page * 4096 + Int(at) % 4096] = 1 }
-  }
-
-  Fs.files["original"] = original
-  fresh = io.open_to_write("fresh")
-  fresh.resize(original.size)
-  copy_sparsely(io.open("original"), fresh, original.size)
-  expect Fs.files["fresh"] == original
-  expect Disk.write_at.calls.sum(call => call.args.data.size)
-    == 4096 * marks.count(mark => mark is not none)
-}
-
-test "a copy that doesn't fit doesn't leave the disk full" {
-  capture_until_sync_fails("xxxxxxx.", 1 << 20)
-  Fs.free_bytes = 4 << 20
-  expect open("t") fails io.Error { path: "t/image.new", reason: :full, .. }
-  expect not Fs.files.has("t/image.new")
-}
-
-test "a power cut or a failure at any step of the copy loses nothing" {
-  capture_until_sync_fails("..x?.", 4096)
-  with_each_fault(() => { _ = open("t") })
-  expect_recovered("..x?.", 4096)
-}
-
-test "a failure at any step of the copy leaves no extra file" {
-  capture_until_sync_fails("..x?.", 4096)
-  names = io.list_names("t")
-  Fs.failing_changes = [each(0..most_steps)]
-  { _ = open("t") } catch _ {}
-  expect io.list_names("t") == names
 }
 
 test "a power cut or a failure while the journal is compacted loses no charge and no reading" {

@@ -1,4 +1,5 @@
 // Helpers for the tests that call the modules directly, on a fake disk whose capture is named t.
+import io
 import system { FakeDisk }
 import ./capture { Capture }
 import ./ledger { Choice }
@@ -57,4 +58,39 @@ pub fn with_each_fault<E>(work: fn() fails E) {
   Fs.failing_changes = []
   Disk.power_loss_after = -1
   Disk.restart(each(0..3))
+}
+
+// Reads each block once. The run ends when the image's sync fails for the last one, which is good.
+pub fn capture_until_sync_fails(picture: Str, block_size: tape.BlockSize) {
+  // The journal is synced first, and more than once if its file has to grow.
+  for journal_syncs in 1..=4 {
+    io.remove_tree("t")
+    capture.create("t", Tape { blocks: picture.size, block_size, allowance: 1 })
+    var target = capture.open("t")
+    for block in 0..picture.size {
+      target.save()
+      target.charge(Span { first: block, count: 1 })
+      target.deliver([reading_of(picture, block, block_size)])
+    }
+
+    Fs.syncs_before_failure = journal_syncs
+    target.save() catch e {
+      Fs.syncs_before_failure = none
+      if e is not io.Error(_) { continue }
+      expect capture.inspect("t").is_syncing
+      return
+    }
+
+    break
+  }
+
+  panic("the image's sync didn't fail")
+}
+
+pub fn expect_recovered(picture: Str, block_size: Int) {
+  _ = capture.open("t")
+  Disk.restart(0)
+  is_intact = Fs.files["t/image"] == image_of(picture, block_size)
+  expect is_intact
+  expect capture.inspect("t").map.is_confirmed(picture.size - 1)
 }

@@ -56,3 +56,7 @@ pub fn check_replaceable(home: Home, state: Ledger, span: Span) {
     }
   }
 }
+
+pub spec fn is_synced(full_name: Str) -> Bool {
+  any io.File.sync(file) returned _ { file.name == full_name }
+}

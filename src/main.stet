@@ -7,6 +7,7 @@ import server/wal
 import ./block_range { BlockRange }
 import ./capture
 import ./doubts { Wish }
+import ./fresh_copy
 import ./home
 import ./image
 import ./reader { Reader }
@@ -40,8 +41,8 @@ claim never uses files except [
   home.Home.open,
   capture.take_lock,
   image.make,
-  capture.replace_image_with_copy,
-  capture.discard_copy,
+  fresh_copy.replace_image,
+  fresh_copy.discard,
   image.check_replaceable,
   capture.write_unsaved,
   capture.Capture.record,
