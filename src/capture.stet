@@ -9,9 +9,7 @@
 // A reading goes to the journal first. So if a crash interrupts its saving, the next run finishes
 // that from the journal, and the tape isn't read again. A choice takes the same route.
 import bytes
-import file_details
 import io
-import unix
 import server/wal
 import ./block_map { Block, Run }
 import ./fresh_copy
@@ -19,40 +17,22 @@ import ./home { Home }
 import ./image { is_synced }
 import ./kept_readings
 import ./ledger { Choice, Ledger, Record, replay }
+import ./map_files
 import ./readings
 import ./refusal { Refusal }
+import ./room
 import ./tally { Tally }
-import ./tape { BlockSize, Reading, Span, Tape }
+import ./tape { Reading, Span, Tape }
 import ./votes
-
-const journal_name = "map"
 
 // Readings or choices are saved whenever this many bytes of them are waiting.
 pub const batch_bytes = 4 << 20
-
-pub data NoRoom { span: Span, needed: Int }
-
-pub NoRoom is Shown {
-  fn text(self) -> LogLine {
-    "reading {@span} could take {@needed} bytes of disk, so make that much room or lower --stretch"
-  }
-}
-
-pub data SizeLimited { limit: Int, needed: Int }
-
-pub SizeLimited is Shown {
-  fn text(self) -> LogLine {
-    "a file could reach {@needed} bytes, so raise the limit on file size (ulimit -f) from {@limit}"
-  }
-}
 
 pub data Halted { reason: LogLine }
 
 pub Halted is Shown {
   fn text(self) -> LogLine { @reason }
 }
-
-fn map_path(folder: Path, number: Int) -> Path { "{folder}/{journal_name}.{number}" }
 
 pub fn create(folder: Path, shape: Tape) {
   io.make_folders(folder)
@@ -61,12 +41,12 @@ pub fn create(folder: Path, shape: Tape) {
   if has_part_of_a_capture(folder) { fail Refusal.taken }
 
   var state: Ledger? = none
-  var journal = open_journal(home, edit state)
+  var journal = map_files.open_journal(home, edit state)
   if state is not none { fail Refusal.taken }
 
   // The journal makes its files private, while the tally gets what the umask gives.
   tally.create(home)
-  set_map_mode(home, tally.mode(home))
+  map_files.set_mode(home, tally.mode(home))
 
   // The first run makes the image, so that setting up takes effect with this one write.
   runs: List<Run> = [Run { count: shape.blocks, block: Block {} }]
@@ -81,37 +61,13 @@ fn has_part_of_a_capture(folder: Path) -> Bool {
     kept_readings.path(folder),
     votes.path(folder),
   ]
-  needed.any(path => io.exists(path)) or tally.would_be_lost(folder) or has_half_a_map(folder)
-}
-
-// The journal makes both of its files before it writes to either, so no crash leaves this.
-fn has_half_a_map(folder: Path) -> Bool {
-  [0, 1].any(number => {
-    is_written = io.stat(map_path(folder, number)) is some(file) and file.size > 0
-    is_written and not io.exists(map_path(folder, 1 - number))
-  })
-}
-
-fn set_map_mode(home: Home, mode: Int) {
-  for number in 0..=1 {
-    file = home.handle.open_to_write("{journal_name}.{number}", create: false)
-
-    // On a disk such as exFAT, all files have one mode, and setting it can fail.
-    if file_details.metadata_of(file).mode != mode { file_details.set_metadata(file, mode: mode) }
-    file.sync()
-  }
+  needed.any(path => io.exists(path))
+    or tally.would_be_lost(folder)
+    or map_files.has_lost_one(folder)
 }
 
 fn take_lock(home: Home) -> io.Lock {
   home.handle.lock(0s) catch io.Error { reason: :busy, .. } { fail Refusal.in_use }
-}
-
-// The journal finds its files by the folder's path, and from then on holds them open.
-fn open_journal(home: Home, edit state: Ledger?) -> wal.BlockingLog {
-  home.check_in_place()
-  journal = wal.open_blocking(home.path, journal_name, record => replay(edit state, record))
-  home.check_in_place()
-  journal
 }
 
 // Reads the map and changes nothing, so it's safe beside a running capture.
@@ -131,7 +87,7 @@ pub fn inspect(folder: Path) -> Ledger {
   no_records = if has_part_of_a_capture(folder) { Refusal.cut_short } else { Refusal.not_set_up }
   loop {
     var state: Ledger? = none
-    wal.read(folder, journal_name, record => replay(edit state, record)) catch e {
+    wal.read(folder, map_files.name, record => replay(edit state, record)) catch e {
       if e.cause is :busy { continue }  // A running capture has just compacted the journal.
       if e.cause is :missing { fail no_records }
       fail e
@@ -191,7 +147,7 @@ pub fn open(folder: Path) -> Capture {
   shape = inspect(folder).tape
 
   recover(home, lock) catch e {
-    check_size_limit(folder, shape, 0)  // If that may be to blame, the user has to hear of it.
+    room.check_size_limit(folder, shape, 0)  // If that may be to blame, the user has to hear of it.
     fail e
   }
 }
@@ -200,7 +156,7 @@ fn recover(take home: Home, take lock: io.Lock) -> Capture {
   claim if succeeds { result.ledger.is_settled() }
 
   var state: Ledger? = none
-  var journal = open_journal(home, edit state)
+  var journal = map_files.open_journal(home, edit state)
   found = state else fail Refusal.not_set_up
 
   // What was replayed may not last if the journal had no room for its copy of it.
@@ -273,49 +229,16 @@ pub fn Capture.charge(edit self, span: Span) {
   }
 
   claim before Capture.record(_, _) {
-    check_size_limit(old @home.path, (old @ledger).tape, span.count) returned _
-      and check_room(_, span, (old @ledger).tape.block_size) returned _
+    room.check_size_limit(old @home.path, (old @ledger).tape, span.count) returned _
+      and room.check_free_space(_, span, (old @ledger).tape.block_size) returned _
       and image.check_replaceable(old @home, old @ledger, span) returned _
   }
 
-  check_size_limit(@home.path, @ledger.tape, span.count)
-  check_room(@lock, span, @ledger.tape.block_size)
+  room.check_size_limit(@home.path, @ledger.tape, span.count)
+  room.check_free_space(@lock, span, @ledger.tape.block_size)
   image.check_replaceable(@home, @ledger, span)
   @home.check_in_place()
   @record(:charged(span))
-}
-
-// A reading may double in the journal, and goes to the image and perhaps to a file of its own.
-// Those two take whole pages, and the journal's file grows in steps.
-fn room_for(readings: Int, block_size: BlockSize) -> Int {
-  readings * (4 * block_size + 2 * 4096) + (1 << 20)
-}
-
-// An attempt would be wasted if its readings couldn't be kept.
-fn check_room(lock: io.Lock, span: Span, block_size: BlockSize) {
-  needed = room_for(span.count, block_size)
-  match Disk.free_space(lock.file) {
-    :ok(free) => if free < needed { fail NoRoom { span, needed } }
-    :failed(:unsupported) => {}  // This kind of disk doesn't say.
-    :failed(reason) => fail reason
-  }
-}
-
-// No write may go past the limit on file size, even in an image that's already that long.
-pub fn check_size_limit(folder: Path, shape: Tape, readings: Int) {
-  limit = match Process.resource_limit(:file_size) {
-    :ok(soft, _) => soft
-    :failed(reason) => fail reason
-  }
-
-  if limit == unix.unlimited { return }
-
-  // The journal counts twice, since a snapshot can be longer than the records that it replaces.
-  var journal_size = room_for(readings, shape.block_size)
-  for number in 0..=1 { journal_size += 2 * io.open(map_path(folder, number)).size() }
-
-  needed = max(shape.size(), journal_size)
-  if limit < needed { fail SizeLimited { limit, needed } }
 }
 
 pub fn Capture.deliver(edit self, take readings: List<Reading>) {

@@ -2,10 +2,7 @@ import codec
 import file_details
 import system { FakeDisk, FakeLog }
 import unix { FakeProcess }
-import ./fake_folder {
-  capture_until_sync_fails, choose_middle, expect_recovered, image_of, opened, read_middle,
-  reading_of, with_each_fault,
-}
+import ./fake_folder { choose_middle, image_of, opened, read_middle, reading_of, with_each_fault }
 import ./readings { Source }
 
 with Fs, Disk, FileInfo, FileControl = FakeDisk.new(), Log = FakeLog.new()
@@ -54,103 +51,6 @@ test "a caller that ignores a failure can't spoil the map, or confirm bytes that
     is_intact = saved == reading_of("...", block, 4096).bytes
     expect is_intact or entry.state is not :confirmed
   }
-}
-
-type Few = Int where 1 <= it <= 8
-type SizeBits = Int where 0 <= it <= 20
-
-test "the least room that allows a charge is enough to save its readings" (
-  count: Few,
-  size_bits: SizeBits,
-) {
-  block_size = 1 << size_bits
-  create("t", Tape { blocks: count, block_size, allowance: 1 })
-  var target = open("t")
-  Fs.free_bytes = 1 << 16
-  loop {
-    target.charge(Span { first: 0, count }) catch _ {
-      expect Fs.free_bytes < 5 * count * block_size + (2 << 20)
-      Fs.free_bytes += 1 << 16
-      continue
-    }
-
-    break
-  }
-
-  save_largest_readings(edit target, Span { first: 0, count })
-  expect target.ledger.map.blocks.all(block => block == Block { attempts: 1, state: :doubtful })
-}
-
-// These take the most room: the journal doubles a newline, and a doubtful reading gets a file.
-fn save_largest_readings(edit target: Capture, span: Span) {
-  newlines = "\n".repeat(target.ledger.tape.block_size)
-  for block in span.first..span.end() {
-    target.deliver([Reading { block, verdict: :doubtful, bytes: newlines.bytes }])
-  }
-
-  target.save()
-}
-
-// One fake reports the limit, and another enforces it.
-fn limit_file_size(limit: Int) {
-  Process.limits[:file_size] = (limit, unix.unlimited)
-  Fs.max_file_size = limit
-}
-
-// Raises the limit until a run opens the capture and charges the span.
-fn charged_under_least_limit(span: Span) -> Capture {
-  earlier = inspect("t")
-  while Fs.max_file_size <= 1 << 30 {
-    {
-      var target = open("t")
-      target.charge(span)
-      return target
-    } catch e {
-      expect "{e}".contains("limit")
-      expect inspect("t") == earlier
-    }
-
-    limit_file_size(Fs.max_file_size * 9 / 8 + 1000)
-  }
-
-  panic("even 1 GiB was refused")
-}
-
-test "a limit on file size either refuses an attempt for free, or lets its readings be saved" {
-  (block_size, count, attempts) = each(
-    (1, 1, 10),
-    (1, 300, 10),
-    (4096, 40, 10),
-    (200_000, 1, 10),
-    (1 << 20, 5, 2),
-    (1 << 20, 3, 1),
-  )
-
-  // The journal grows with each attempt. Far along the tape, the image is the larger file.
-  start = if block_size == 1 { 0 } else { each(0, (24 << 20) / block_size) }
-  create("t", Tape { blocks: start + attempts * count, block_size, allowance: 1 })
-  if each(true, false) { _ = open("t") }  // This makes the image while there's no limit.
-
-  limit_file_size(0)
-  for attempt in 0..attempts {
-    span = Span { first: start + attempt * count, count }
-    var target = charged_under_least_limit(span)
-    save_largest_readings(edit target, span)
-  }
-
-  expect inspect("t").map.blocks[start..].all(block => block.state is :doubtful)
-}
-
-test "a limit on file size that stops a recovery is named, and loses nothing" {
-  capture_until_sync_fails("..xxxxx?.", 4096)
-
-  // A torn record makes the journal copy itself.
-  if each(true, false) { Fs.files["t/map.0"].extend("\n1 2 torn") }
-  limit_file_size(each(0..12) * 4096)
-  { _ = open("t") } catch e { expect "{e}".contains("limit") }
-
-  limit_file_size(unix.unlimited)
-  expect_recovered("..xxxxx?.", 4096)
 }
 
 test "wherever the map is cut, it's refused unless it has every record" {
@@ -227,7 +127,7 @@ test "a tally that can't be written doesn't waste the attempt" {
 fn create_before_tallies() {
   // This is the record that init wrote then, for 12 blocks of 4 bytes.
   first = codec.from_hex("c22ea1837a052d7aceb704040ca1026e5645e482731bc74a00c0b0b40c") else []
-  var journal = wal.open_blocking("t", journal_name, _ => true)
+  var journal = wal.open_blocking("t", map_files.name, _ => true)
   journal.append(first)
 }
 
@@ -241,7 +141,7 @@ test "a capture that was set up before there were tallies goes on, and gets one"
 // Stands for a run of a version from before tallies, which compacts the map unless it refuses it.
 fn run_before_tallies() {
   var state: Ledger? = none
-  var journal = wal.open_blocking("t", journal_name, encoded => {
+  var journal = wal.open_blocking("t", map_files.name, encoded => {
     record = bytes.try_decode<Record>(encoded)
     record is some(:snapshot(_, _) | :charged(_) | :delivered(_) | :syncing | :saved)
       and replay(edit state, encoded)
@@ -271,7 +171,7 @@ test "whatever stops this version, and whichever runs next, only a map that's cu
 
   // The old version left a charge, so there's something to count.
   io.save("t/image", "\0".repeat(12 * 4))
-  var journal = wal.open_blocking("t", journal_name, _ => true)
+  var journal = wal.open_blocking("t", map_files.name, _ => true)
   journal.append(bytes.encode(Record.charged(Span { first: 0, count: 1 })))
   _ = take journal
 
@@ -282,10 +182,10 @@ test "whatever stops this version, and whichever runs next, only a map that's cu
   }
 
   var target = open("t")
-  cut = [0, 1].map(number => io.read(map_path("t", number)))
+  cut = [0, 1].map(number => io.read(map_files.path("t", number)))
   target.charge(Span { first: 1, count: 1 })
   _ = take target
-  for number, contents in cut { io.save(map_path("t", number), contents) }
+  for number, contents in cut { io.save(map_files.path("t", number), contents) }
   expect open("t") fails Refusal.cut_short
 }
 

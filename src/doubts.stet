@@ -6,6 +6,7 @@ import ./image
 import ./kept_readings
 import ./ledger { Choice, Ledger }
 import ./readings { Readings, Source }
+import ./room
 import ./tape { Span }
 import ./votes
 
@@ -86,7 +87,7 @@ pub fn choose(folder: Path, range: BlockRange?, wish: Wish) -> List<Text> {
     check_settable(target.home, target.ledger, block, wish)
   }
 
-  capture.check_size_limit(folder, target.ledger.tape, 0)
+  room.check_size_limit(folder, target.ledger.tape, 0)
 
   var lines = List<Text>()
   for batch in blocks.chunks(capture.batch_bytes.ceil_div(target.ledger.tape.block_size)) {
