@@ -1,28 +1,29 @@
-// A capture's folder. Every write to it starts here.
+// An open capture, which records each charge, reading and choice, and then saves it. Each file in
+// its folder has a module:
 //
-//     map.0, map.1   the journal
-//     tally          how many records the journal has taken
-//     image          the sparse output file
-//     readings/B.N   the doubtful reading that block B gave at its Nth attempt
-//     votes/B        the bytes of block B's last vote
+//     map.0, map.1   the journal                                 map_files.stet
+//     tally          how many records the journal has taken      tally.stet
+//     image          the sparse output file                      image.stet
+//     image.new      recovery's copy of the image                fresh_copy.stet
+//     readings/B.N   the doubtful reading of block B, attempt N  kept_readings.stet
+//     votes/B        the bytes of block B's last vote            votes.stet
 //
 // A reading goes to the journal first. So if a crash interrupts its saving, the next run finishes
 // that from the journal, and the tape isn't read again. A choice takes the same route.
 import bytes
 import io
 import server/wal
-import ./block_map { Block, Run }
 import ./fresh_copy
 import ./home { Home }
 import ./image { is_synced }
+import ./inspection { inspect }
 import ./kept_readings
-import ./ledger { Choice, Ledger, Record, replay }
+import ./ledger { Choice, Ledger, Record }
 import ./map_files
-import ./readings
 import ./refusal { Refusal }
 import ./room
 import ./tally { Tally }
-import ./tape { Reading, Span, Tape }
+import ./tape { Reading, Span }
 import ./votes
 
 // Readings or choices are saved whenever this many bytes of them are waiting.
@@ -34,80 +35,6 @@ pub Halted is Shown {
   fn text(self) -> LogLine { @reason }
 }
 
-pub fn create(folder: Path, shape: Tape) {
-  io.make_folders(folder)
-  home = Home.open(folder)
-  _lock = take_lock(home)
-  if has_part_of_a_capture(folder) { fail Refusal.taken }
-
-  var state: Ledger? = none
-  var journal = map_files.open_journal(home, edit state)
-  if state is not none { fail Refusal.taken }
-
-  // The journal makes its files private, while the tally gets what the umask gives.
-  tally.create(home)
-  map_files.set_mode(home, tally.mode(home))
-
-  // The first run makes the image, so that setting up takes effect with this one write.
-  runs: List<Run> = [Run { count: shape.blocks, block: Block {} }]
-  journal.append(bytes.encode(Record.counted_snapshot(shape, runs, 0)))
-}
-
-// Whether the folder rules out `init`, even if no record can be read from it.
-fn has_part_of_a_capture(folder: Path) -> Bool {
-  needed: List<Path> = [
-    image.path(folder),
-    fresh_copy.path(folder),
-    kept_readings.path(folder),
-    votes.path(folder),
-  ]
-  needed.any(path => io.exists(path))
-    or tally.would_be_lost(folder)
-    or map_files.has_lost_one(folder)
-}
-
-fn take_lock(home: Home) -> io.Lock {
-  home.handle.lock(0s) catch io.Error { reason: :busy, .. } { fail Refusal.in_use }
-}
-
-// Reads the map and changes nothing, so it's safe beside a running capture.
-pub fn inspect(folder: Path) -> Ledger {
-  // A map that has fewer records than its tally, or has lost its tally, is never accepted.
-  claim if succeeds {
-    any tally.read(from) returned tallied {
-      from == folder and match tallied {
-        some(count) => count <= result.record_count
-        none => not result.has_tally
-      }
-    }
-  }
-
-  // These come first, since another run may add records and files before we read the journal.
-  tallied = tally.read(folder)
-  no_records = if has_part_of_a_capture(folder) { Refusal.cut_short } else { Refusal.not_set_up }
-  loop {
-    var state: Ledger? = none
-    wal.read(folder, map_files.name, record => replay(edit state, record)) catch e {
-      if e.cause is :busy { continue }  // A running capture has just compacted the journal.
-      if e.cause is :missing { fail no_records }
-      fail e
-    }
-
-    found = state else fail no_records
-    if is_cut_short(found, tallied) { fail Refusal.cut_short }
-    if has_begun(found) { image.check_size(folder, found.tape) }
-    return found
-  }
-}
-
-// A copy that stopped partway through the journal may not have got as far as the tally.
-fn is_cut_short(state: Ledger, tallied: Int?) -> Bool {
-  if tallied is some(count) { state.record_count < count } else { state.has_tally }
-}
-
-fn has_begun(state: Ledger) -> Bool { state.map.blocks.any(block => block.attempts > 0) }
-
-// An open capture.
 pub unique type Capture {
   pub readonly home: Home,
   journal: wal.BlockingLog,
@@ -123,7 +50,7 @@ pub unique type Capture {
 pub fn open(folder: Path) -> Capture {
   // The journal isn't opened for writing until we hold the lock, and the map has passed inspection.
   claim before wal.open_blocking(_, _, _) {
-    (any take_lock(locked) returned _ { locked.path == folder }) and inspect(folder) returned _
+    (any Home.lock(locked) returned _ { locked.path == folder }) and inspect(folder) returned _
   }
 
   // An image whose sync may have failed is never written again.
@@ -141,7 +68,7 @@ pub fn open(folder: Path) -> Capture {
   claim if succeeds { result.ledger.is_settled() and result.home.path == folder }
 
   home = Home.open(folder) catch io.Error { reason: :missing, .. } { fail Refusal.not_set_up }
-  lock = take_lock(home)
+  lock = home.lock()
 
   // Opening a journal creates or rewrites it, so first refuse a folder that's wrong or incomplete.
   shape = inspect(folder).tape
@@ -162,7 +89,7 @@ fn recover(take home: Home, take lock: io.Lock) -> Capture {
   // What was replayed may not last if the journal had no room for its copy of it.
   if not journal.is_ok() { fail io.error(home.path, :full) }
 
-  if not has_begun(found) { image.make(home, found.tape) }
+  if not found.has_begun() { image.make(home, found.tape) }
   if found.is_syncing {
     fresh_copy.replace_image(home, found.tape) catch e {
       fresh_copy.discard(home)

@@ -3,6 +3,7 @@ import file_details
 import system { FakeDisk, FakeLog }
 import unix { FakeProcess }
 import ./fake_folder { choose_middle, image_of, opened, read_middle, reading_of, with_each_fault }
+import ./ledger { replay }
 import ./readings { Source }
 
 with Fs, Disk, FileInfo, FileControl = FakeDisk.new(), Log = FakeLog.new()
@@ -51,64 +52,6 @@ test "a caller that ignores a failure can't spoil the map, or confirm bytes that
     is_intact = saved == reading_of("...", block, 4096).bytes
     expect is_intact or entry.state is not :confirmed
   }
-}
-
-test "wherever the map is cut, it's refused unless it has every record" {
-  var target = opened()
-  read_middle(edit target, :doubtful, "ab")
-  read_middle(edit target, :good, "cd")
-  target.charge(Span { first: 2, count: 1 })
-  finished = copy target.ledger
-  _ = take target
-
-  whole = copy Fs.files["t/map.0"]
-  var is_accepted = false
-  for size in 0..=(whole.find_last('\n') else 0) + 1 {
-    Fs.files["t/map.0"] = whole.first_items(size)
-
-    // If it's cut inside its first record, it's called damaged or missing, and not cut short.
-    is_accepted = { open("t").ledger == finished } catch _ { continue }
-    expect is_accepted
-  }
-
-  expect is_accepted
-}
-
-// Makes a capture whose last record is a charge, and returns its map and tally from before that.
-fn before_last_charge() -> (List<u8>, List<u8>) {
-  var target = opened()
-  read_middle(edit target, :bad, "")
-  earlier = (copy Fs.files["t/map.0"], copy Fs.files["t/tally"])
-  target.charge(Span { first: 1, count: 1 })
-  earlier
-}
-
-test "whatever the tally's size, a map that has lost a charge is refused" {
-  (map, _) = before_last_charge()
-  Fs.files["t/map.0"] = map
-  padded = concat([Fs.files["t/tally"], "\n"])
-  Fs.files["t/tally"] = padded.first_items(each(0..=padded.size))
-  expect open("t") fails Refusal.cut_short
-}
-
-test "a tally that a crash left behind or torn is mended when the capture is opened" {
-  (map, behind) = before_last_charge()
-  Fs.files["t/tally"] = each(behind, List.filled(behind.size, u8('9')))
-  _ = open("t")
-  Fs.files["t/map.0"] = map
-  expect open("t") fails Refusal.cut_short
-}
-
-test "a copy that didn't reach the tally is refused, but a tally that's behind or torn isn't" {
-  var target = opened()
-  earlier = copy Fs.files["t/tally"]
-  read_middle(edit target, :good, "ab")
-  _ = take target
-
-  io.remove("t/tally")
-  expect open("t") fails Refusal.cut_short
-  Fs.files["t/tally"] = each(earlier, List.filled(earlier.size, u8('9')))
-  expect open("t").ledger.map.is_confirmed(1)
 }
 
 test "a tally that can't be written doesn't waste the attempt" {
@@ -189,42 +132,6 @@ test "whatever stops this version, and whichever runs next, only a map that's cu
   expect open("t") fails Refusal.cut_short
 }
 
-fn mode_of(name: Str) -> Int? { file_details.metadata("t/{name}", true)?.mode }
-
-test "whatever stopped an earlier init, each file gets the mode that the umask gives" {
-  shape = Tape { blocks: 3, block_size: 2, allowance: 4 }
-  (umask, mode) = each((0o002, 0o664), (0o077, 0o600))
-
-  // The earlier init may have had another umask, unless it's the one that takes effect.
-  is_same_umask = each(true, false)
-  Fs.default_umask = if is_same_umask { umask } else { 0o022 }
-  with_each_fault(() => create("t", shape))
-  Fs.default_umask = umask
-  create("t", shape) catch Refusal.taken {
-    if not is_same_umask { return }
-  }
-
-  Disk.restart(0)
-  _ = open("t")
-  for name in ["map.0", "map.1", "tally", "image"] { expect mode_of(name) == mode }
-}
-
-test "recovering, compacting and a second init leave the map's modes as they are" {
-  _ = opened()
-  (first, second) = each((0o600, 0o600), (0o664, 0o640))
-  file_details.chmod("t/map.0", first)
-  file_details.chmod("t/map.1", second)
-  Fs.default_umask = each(0o002, 0o077)
-  Fs.files["t/map.0"].extend("\n1 2 torn")
-
-  var target = open("t")
-  compact_at_each_save(edit target)
-  read_middle(edit target, :good, "ab")
-  _ = take target
-  expect opened() fails Refusal.taken
-  expect mode_of("map.0") == first and mode_of("map.1") == second
-}
-
 test "another account's private map.torn doesn't stop a recovery" {
   _ = opened()
   io.save("t/map.torn", "from an earlier crash")
@@ -233,47 +140,6 @@ test "another account's private map.torn doesn't stop a recovery" {
   var target = open("t")
   read_middle(edit target, :good, "ab")
   expect Log.lines.any(line => line.contains("couldn't be saved in map.torn"))
-}
-
-// Removes the file if the size is none.
-fn cut_to(name: Str, size: Int?) {
-  match size {
-    some(kept) => Fs.files["t/{name}"].truncate(kept)
-    none => io.remove("t/{name}")
-  }
-}
-
-test "whatever a copy has lost, init is advised just where it would succeed" {
-  stage = each("new", "begun", "compacted")
-  var target = opened()
-  if stage == "compacted" { compact_at_each_save(edit target) }
-  if stage != "new" { read_middle(edit target, :good, "ab") }
-  _ = take target
-
-  // The journal's first line has 15 bytes.
-  cut_to("map.0", each(none, 0, 5, 15, 30, 1 << 20))
-  cut_to("map.1", each(none, 0, 30, 1 << 20))
-  cut_to("tally", each(none, 0, 1 << 20))
-  match each("image", "image.new", "readings", "label") {
-    "image" => {}
-    name => io.rename("t/image", "t/{name}")
-  }
-
-  files = copy Fs.files
-  advice = {
-    _ = if each(true, false) { inspect("t") } else { open("t").ledger }
-    return
-  } catch e {
-    "{e}"
-  }
-
-  expect Fs.files == files
-  create("t", Tape { blocks: 1, block_size: 1, allowance: 1 }) catch _ {
-    expect ["unfinished", "damaged", "image is missing"].any(words => advice.contains(words))
-    return
-  }
-
-  expect advice == "{Refusal.not_set_up}"
 }
 
 test "a choice outlasts a doubtful reading and a compaction, but not a good reading" {

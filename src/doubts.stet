@@ -3,6 +3,7 @@ import ./block_range { BlockRange }
 import ./capture { Capture }
 import ./home { Home }
 import ./image
+import ./inspection { inspect }
 import ./kept_readings
 import ./ledger { Choice, Ledger }
 import ./readings { Readings, Source }
@@ -50,7 +51,7 @@ pub fn compare(folder: Path, range: BlockRange?) -> List<Text> {
   claim never uses files except [files.read]
   claim never uses programs
 
-  state = capture.inspect(folder)
+  state = inspect(folder)
   if not state.is_settled() {
     Log.line("the journal has changes that have yet to be saved, so the image may be behind")
   }

@@ -2,14 +2,16 @@
 import io
 import system { FakeDisk }
 import ./capture { Capture }
+import ./inspection { inspect }
 import ./ledger { Choice }
 import ./readings { Source }
+import ./setup
 import ./tape { Reading, Span, Tape, Verdict }
 
 with Fs, Disk, FileInfo, FileControl = FakeDisk.new()
 
 pub fn opened(block_size: tape.BlockSize = 2) -> Capture {
-  capture.create("t", Tape { blocks: 3, block_size, allowance: 4 })
+  setup.create("t", Tape { blocks: 3, block_size, allowance: 4 })
   capture.open("t")
 }
 
@@ -65,7 +67,7 @@ pub fn capture_until_sync_fails(picture: Str, block_size: tape.BlockSize) {
   // The journal is synced first, and more than once if its file has to grow.
   for journal_syncs in 1..=4 {
     io.remove_tree("t")
-    capture.create("t", Tape { blocks: picture.size, block_size, allowance: 1 })
+    setup.create("t", Tape { blocks: picture.size, block_size, allowance: 1 })
     var target = capture.open("t")
     for block in 0..picture.size {
       target.save()
@@ -77,7 +79,7 @@ pub fn capture_until_sync_fails(picture: Str, block_size: tape.BlockSize) {
     target.save() catch e {
       Fs.syncs_before_failure = none
       if e is not io.Error(_) { continue }
-      expect capture.inspect("t").is_syncing
+      expect inspect("t").is_syncing
       return
     }
 
@@ -92,5 +94,5 @@ pub fn expect_recovered(picture: Str, block_size: Int) {
   Disk.restart(0)
   is_intact = Fs.files["t/image"] == image_of(picture, block_size)
   expect is_intact
-  expect capture.inspect("t").map.is_confirmed(picture.size - 1)
+  expect inspect("t").map.is_confirmed(picture.size - 1)
 }

@@ -6,6 +6,7 @@ import ./fake_folder {
   capture_until_sync_fails, expect_recovered, most_steps, opened, read_middle, reading_of,
   with_each_fault,
 }
+import ./inspection { inspect }
 import ./tape { Reading, Span, Verdict }
 
 with Fs, Disk, FileInfo, FileControl = FakeDisk.new(), Log = FakeLog.new()
@@ -53,7 +54,7 @@ test "recovery keeps the blocks that a map from a backup doesn't know, and none 
   var restored = capture.open("t")
   expect Fs.files["t/image"] == "abcd\0\0"
   expect restored.charge(Span { first: 1, count: 2 }) fails image.Unaccounted { block: 1 }
-  expect capture.inspect("t").map.blocks[1] == Block {}
+  expect inspect("t").map.blocks[1] == Block {}
 }
 
 type SmallSize = Int where 1 <= it <= 5000
@@ -72,7 +73,7 @@ test "whatever the image holds, recovery changes only the block that was waiting
   for (at, byte) in edits { file.write_at(Int(at) % (6 * block_size), [byte]) }
 
   expected = concat([file.read_all()[..5 * block_size], waiting.bytes])
-  map = capture.inspect("t").map
+  map = inspect("t").map
   expect capture.open("t").ledger.map.blocks[..5] == map.blocks[..5]
   Disk.restart(0)
   is_intact = Fs.files["t/image"] == expected

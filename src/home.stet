@@ -2,6 +2,7 @@
 // renamed or a link is pointed elsewhere. So the run holds it open, and makes its changes through
 // that.
 import io
+import ./refusal { Refusal }
 
 pub data Moved {}
 
@@ -20,6 +21,10 @@ pub type Home { pub readonly path: Path, pub readonly handle: io.Folder }
 
 pub fn Home.open(folder: Path) -> Home {
   Home { path: folder, handle: io.Folder.open_to_edit(folder) }
+}
+
+pub fn Home.lock(self) -> io.Lock {
+  @handle.lock(0s) catch io.Error { reason: :busy, .. } { fail Refusal.in_use }
 }
 
 pub fn Home.check_in_place(self) { check_leads_to(@path, @handle.stat() else fail Moved {}) }

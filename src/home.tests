@@ -3,10 +3,10 @@ import bytes
 import file_details
 import io
 import sim
-import server/scenarios { main_host, read_file, run_command }
+import server/scenarios { read_file, run_command }
 import server/wal
-import ./capture
 import ./fake_drive { Drive, FakeDrive }
+import ./inspection { inspect }
 import ./ledger { Ledger, Record }
 import ./machine { on_disk, with_machine }
 
@@ -33,7 +33,7 @@ fn all_of(folder: Path) -> (Ledger, Map<Text, List<u8>>) {
     files[entry.name] = if is_compared { opened.read(entry.name) } else { [] }
   }
 
-  (capture.inspect(folder), files)
+  (inspect(folder), files)
 }
 
 fn give_name_to_b(is_link: Bool) {

@@ -2,6 +2,8 @@ import system { FakeDisk, FakeLog }
 import unix { FakeProcess }
 import ./capture
 import ./fake_folder { opened, read_middle }
+import ./inspection { inspect }
+import ./setup
 import ./tape { Reading }
 
 with Fs, Disk, FileInfo, FileControl = FakeDisk.new(), Log = FakeLog.new()
@@ -23,19 +25,19 @@ test "a block is only charged if its bytes in the image are blank, or are kept i
   held = each("\0\0", "\0z", "z\0", "ab")
   io.open_to_write("t/image").write_at(2, held)
 
-  earlier = capture.inspect("t")
+  earlier = inspect("t")
   first = each(0, 1)
   span = Span { first, count: each(2, 3) - first }
   if held == "\0\0" or (held == "ab" and has_readings and history.has('?')) {
     target.charge(span)
   } else {
     expect target.charge(span) fails _
-    expect capture.inspect("t") == earlier
+    expect inspect("t") == earlier
   }
 }
 
 test "an image that was put there after init is never resized" {
-  capture.create("t", Tape { blocks: 3, block_size: 2, allowance: 4 })
+  setup.create("t", Tape { blocks: 3, block_size: 2, allowance: 4 })
   foreign = "z".repeat(each(1..10))
   io.save("t/image", foreign)
   { _ = capture.open("t") } catch Refusal.image_changed {}

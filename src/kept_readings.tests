@@ -2,6 +2,7 @@ import system { FakeDisk, FakeLog }
 import unix { FakeProcess }
 import ./capture
 import ./fake_folder { opened, read_middle }
+import ./inspection { inspect }
 
 with Fs, Disk, FileInfo, FileControl = FakeDisk.new(), Log = FakeLog.new()
 with Process = FakeProcess.new()
@@ -11,10 +12,10 @@ test "the image has the latest reading, and the doubtful ones are all kept" {
   read_middle(edit target, :doubtful, "ab")
   read_middle(edit target, :doubtful, "cd")
   read_middle(edit target, :bad, "")
-  expect Fs.files["t/image"] == "\0\0cd\0\0" and not capture.inspect("t").map.is_confirmed(1)
+  expect Fs.files["t/image"] == "\0\0cd\0\0" and not inspect("t").map.is_confirmed(1)
 
   read_middle(edit target, :good, "ef")
-  expect Fs.files["t/image"] == "\0\0ef\0\0" and capture.inspect("t").map.is_confirmed(1)
+  expect Fs.files["t/image"] == "\0\0ef\0\0" and inspect("t").map.is_confirmed(1)
   expect Fs.files["t/readings/1.1"] == "ab" and Fs.files["t/readings/1.2"] == "cd"
 }
 

@@ -63,6 +63,8 @@ pub type Ledger {
 // Whether nothing is waiting to be saved.
 pub fn Ledger.is_settled(self) -> Bool { @unsaved.is_empty() and @unwritten.is_empty() }
 
+pub fn Ledger.has_begun(self) -> Bool { @map.blocks.any(block => block.attempts > 0) }
+
 // Applies a journal's next record. Returns false if it makes no sense there.
 pub fn replay(edit ledger: Ledger?, encoded: [u8]) -> Bool {
   record = bytes.try_decode<Record>(encoded) else return false

@@ -10,9 +10,11 @@ import ./doubts { Wish }
 import ./fresh_copy
 import ./home
 import ./image
+import ./inspection { inspect }
 import ./reader { Reader }
 import ./report
 import ./session
+import ./setup
 import ./tally
 import ./tape { BlockCount, BlockSize, Tape }
 import ./votes
@@ -37,9 +39,9 @@ claim never uses files except [
   files.read,
   exec.run_streaming,
   io.File.sync,
-  capture.create,
+  setup.create,
   home.Home.open,
-  capture.take_lock,
+  home.Home.lock,
   image.make,
   fresh_copy.replace_image,
   fresh_copy.discard,
@@ -144,7 +146,7 @@ fn run_capture(folder: Path, drive: Reader, options: CaptureOptions) -> u8 {
 }
 
 fn print_report(folder: Path) {
-  state = capture.inspect(folder)
+  state = inspect(folder)
   Console.print(report.full(state.map))
   if not state.unsaved.is_empty() {
     Log.line("readings not counted above, since capture has yet to save them: {state.unsaved.size}")
@@ -159,15 +161,14 @@ fn run(action: Action) -> u8 {
   match action {
     :init(folder, options) => {
       InitOptions { blocks, block_size, allowance } = options
-      capture.create(folder.path(), Tape { blocks, block_size, allowance: u8(allowance) })
+      setup.create(folder.path(), Tape { blocks, block_size, allowance: u8(allowance) })
     }
     :capture(folder, arguments, options) => {
       timeout = options.timeout else forever
       drive = Reader { program: options.reader.setting(), arguments, timeout }
       return home.blaming_moves(folder.path(), () => run_capture(folder.path(), drive, options))
     }
-    :plan(folder, options) =>
-      Console.print(report.plan(capture.inspect(folder.path()), options.stretch))
+    :plan(folder, options) => Console.print(report.plan(inspect(folder.path()), options.stretch))
     :report(folder) => print_report(folder.path())
     :compare(folder, options) => print_lines(doubts.compare(folder.path(), options.blocks))
     :choose(folder, options) => home.blaming_moves(

@@ -3,6 +3,8 @@ import unix { FakeProcess }
 import ./block_map { Block }
 import ./capture { Capture }
 import ./fake_folder { capture_until_sync_fails, expect_recovered }
+import ./inspection { inspect }
+import ./setup
 import ./tape { Reading }
 
 with Fs, Disk, FileInfo, FileControl = FakeDisk.new(), Log = FakeLog.new()
@@ -16,7 +18,7 @@ test "the least room that allows a charge is enough to save its readings" (
   size_bits: SizeBits,
 ) {
   block_size = 1 << size_bits
-  capture.create("t", Tape { blocks: count, block_size, allowance: 1 })
+  setup.create("t", Tape { blocks: count, block_size, allowance: 1 })
   var target = capture.open("t")
   Fs.free_bytes = 1 << 16
   loop {
@@ -51,7 +53,7 @@ fn limit_file_size(limit: Int) {
 
 // Raises the limit until a run opens the capture and charges the span.
 fn charged_under_least_limit(span: Span) -> Capture {
-  earlier = capture.inspect("t")
+  earlier = inspect("t")
   while Fs.max_file_size <= 1 << 30 {
     {
       var target = capture.open("t")
@@ -59,7 +61,7 @@ fn charged_under_least_limit(span: Span) -> Capture {
       return target
     } catch e {
       expect "{e}".contains("limit")
-      expect capture.inspect("t") == earlier
+      expect inspect("t") == earlier
     }
 
     limit_file_size(Fs.max_file_size * 9 / 8 + 1000)
@@ -80,7 +82,7 @@ test "a limit on file size either refuses an attempt for free, or lets its readi
 
   // The journal grows with each attempt. Far along the tape, the image is the larger file.
   start = if block_size == 1 { 0 } else { each(0, (24 << 20) / block_size) }
-  capture.create("t", Tape { blocks: start + attempts * count, block_size, allowance: 1 })
+  setup.create("t", Tape { blocks: start + attempts * count, block_size, allowance: 1 })
   if each(true, false) { _ = capture.open("t") }  // This makes the image while there's no limit.
 
   limit_file_size(0)
@@ -90,7 +92,7 @@ test "a limit on file size either refuses an attempt for free, or lets its readi
     save_largest_readings(edit target, span)
   }
 
-  expect capture.inspect("t").map.blocks[start..].all(block => block.state is :doubtful)
+  expect inspect("t").map.blocks[start..].all(block => block.state is :doubtful)
 }
 
 test "a limit on file size that stops a recovery is named, and loses nothing" {

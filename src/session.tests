@@ -7,6 +7,7 @@ import server/scenarios {
   CommandResult, main_host, power_loss, read_file, read_file_bytes, remove_file, run_command,
   start_command, wait, write_file,
 }
+import ./inspection { inspect }
 import ./ledger { Ledger }
 import ./fake_drive { Drive, FakeDrive }
 import ./machine { expect_refused, on_disk, printed, with_machine, with_tape }
@@ -236,7 +237,7 @@ test "with the map and tally from a backup, a saved block still isn't replaced" 
 
 // Reads the map from the disk, and checks it against what the tape went through.
 fn audit() -> Ledger {
-  state = on_disk(() => capture.inspect("t"))
+  state = on_disk(() => inspect("t"))
   for at, block in state.map.blocks {
     expect times_asked(at) <= block.attempts <= 3
     if block.state is :confirmed {

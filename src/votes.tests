@@ -1,9 +1,9 @@
 import file_details
 import system { FakeDisk, FakeLog }
 import unix { FakeProcess }
-import ./capture
 import ./fake_folder { choose_middle, opened, read_middle }
 import ./image { Unaccounted }
+import ./inspection { inspect }
 import ./readings { Source }
 import ./tape { Span }
 
@@ -28,8 +28,8 @@ test "a vote that votes/ couldn't take isn't recorded, and so doesn't hold up a 
   read_middle(edit target, :doubtful, "ab")
   choose_middle(edit target, :vote([1]), "ab")
   file_details.chmod(each("t/votes", "t/votes/1"), 0o555)
-  earlier = capture.inspect("t")
+  earlier = inspect("t")
   expect choose_middle(edit target, :vote([1]), "cd") fails io.Error { reason: :denied, .. }
-  expect capture.inspect("t") == earlier
+  expect inspect("t") == earlier
   read_middle(edit target, :good, "ef")
 }
