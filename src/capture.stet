@@ -24,6 +24,7 @@ import ./refusal { Refusal }
 import ./room
 import ./tally { Tally }
 import ./tape { Reading, Span }
+import ./versions
 import ./votes
 
 // Readings or choices are saved whenever this many bytes of them are waiting.
@@ -100,21 +101,25 @@ fn recover(take home: Home, take lock: io.Lock) -> Capture {
   // A snapshot looks at every block, so a long tape has them less often.
   journal.set_checkpoint_size(max(batch_bytes, found.tape.blocks))
 
+  versions.give_tally(home)
   counter = tally.open(home)
   var opened = Capture { home, journal, tally: counter, lock, ledger: found }
+  if versions.is_from_before_tallies(opened.ledger) { opened.record_tally_mark() }
   opened.update_tally()
   opened.save()
   opened
 }
 
-// A version from before tallies would drop the count when it compacts the map, and so leave the
-// tally ahead. Such a version refuses a map that has a choice, so a choice of no blocks keeps it
-// out.
-fn Capture.update_tally(edit self) {
+fn Capture.record_tally_mark(edit self) {
   claim before Capture.record(_, record) { record is :chosen(choices) and choices.is_empty() }
-  claim never uses files except [Capture.record, Tally.set]
 
-  if not @ledger.has_tally { @record(:chosen([])) }
+  @record(versions.tally_mark())
+}
+
+// A crash may have left the tally behind the journal.
+fn Capture.update_tally(self) {
+  claim never uses files except [Tally.set]
+
   @tally.set(@ledger.record_count)
 }
 

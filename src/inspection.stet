@@ -6,6 +6,7 @@ import ./map_files
 import ./refusal { Refusal }
 import ./setup
 import ./tally
+import ./versions
 
 // Reads the map and changes nothing, so it's safe beside a running capture.
 pub fn inspect(folder: Path) -> Ledger {
@@ -44,5 +45,6 @@ pub fn inspect(folder: Path) -> Ledger {
 
 // A copy that stopped partway through the journal may not have got as far as the tally.
 fn is_cut_short(state: Ledger, tallied: Int?) -> Bool {
-  if tallied is some(count) { state.record_count < count } else { state.has_tally }
+  count = tallied else return not versions.is_from_before_tallies(state)
+  state.record_count < count
 }

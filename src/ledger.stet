@@ -4,6 +4,7 @@ import bytes { Bytes }
 import ./block_map { BlockMap, Run }
 import ./readings { Source }
 import ./tape { BlockNumber, Reading, Span, Tape }
+import ./versions
 
 // What a doubtful block is to hold. The latest reading as its source drops any earlier choice.
 pub data Choice { block: BlockNumber, source: Source, bytes: List<u8> }
@@ -11,15 +12,16 @@ pub data Choice { block: BlockNumber, source: Source, bytes: List<u8> }
 pub type Choices = Map<BlockNumber, Source>
 
 pub type Record =
-  // A journal begins with one of these, which stands for `record_count` earlier records.
+  // A journal begins with a snapshot, which stands for `record_count` earlier records.
+  // versions.stet says why there are three kinds.
   | counted_snapshot(tape: Tape, runs: List<Run>, record_count: Size)
   | snapshot_with_choices(tape: Tape, runs: List<Run>, record_count: Size, choices: Choices)
-  | snapshot(tape: Tape, runs: List<Run>)  // Or with this, if it's from before there were tallies.
-  | charged(Span)                          // The reader is about to start.
-  | delivered(List<Reading>)               // The reader has printed these.
-  | chosen(List<Choice>)                   // The user has chosen these.
-  | syncing                                // They're written, and the image is about to be synced.
-  | saved                                  // All that was delivered or chosen is in its files.
+  | snapshot(tape: Tape, runs: List<Run>)
+  | charged(Span)             // The reader is about to start.
+  | delivered(List<Reading>)  // The reader has printed these.
+  | chosen(List<Choice>)      // The user has chosen these. With none, it's `versions.tally_mark`.
+  | syncing                   // They're written, and the image is about to be synced.
+  | saved                     // All that was delivered or chosen is in its files.
 
 pub Record is Bytes { is_saved = true }
 
@@ -39,7 +41,7 @@ pub type Ledger {
   pub readonly is_syncing: Bool = false,
   // How many records have been applied, including those that a snapshot stands for.
   pub readonly record_count: Size,
-  // The folder is known to have had a tally.
+  // The folder is known to have had a tally (see versions.stet).
   pub readonly has_tally: Bool,
 }
   // Nothing that's waiting to be written could land on a confirmed block, or on another reading.
@@ -97,9 +99,7 @@ pub fn Ledger.snapshot(self) -> Record {
     else => none
   }
 
-  // Earlier versions can read this one, and may share the folder until something is chosen.
-  if @choices.is_empty() { return :counted_snapshot(@tape, @map.runs(), @record_count) }
-  :snapshot_with_choices(@tape, @map.runs(), @record_count, @choices)
+  versions.snapshot(@tape, @map.runs(), @record_count, @choices)
 }
 
 // Returns false if the record can't follow the earlier ones.
@@ -176,6 +176,7 @@ pub fn Ledger.apply(edit self, record: Record) -> Bool {
   }
 
   @record_count += 1
+  if versions.is_tally_mark(record) { @has_tally = true }
   match record {
     :counted_snapshot(_, _, _) | :snapshot_with_choices(_, _, _, _) | :snapshot(_, _) => false
     :charged(span) => @is_settled() and @map.charge(span)
@@ -187,7 +188,6 @@ pub fn Ledger.apply(edit self, record: Record) -> Bool {
       true
     }
     :chosen(choices) => {
-      @has_tally = true  // Every version that records a choice makes a tally first.
       for at, choice in choices {
         invariant every earlier in choices[..at] {
           stands(earlier, @choices)

@@ -17,6 +17,7 @@ import ./session
 import ./setup
 import ./tally
 import ./tape { BlockCount, BlockSize, Tape }
+import ./versions
 import ./votes
 
 // The reader is started once for each attempt, and only after its span has been charged.
@@ -32,7 +33,7 @@ claim never uses capture.Capture.record except [
   capture.Capture.deliver,
   capture.Capture.choose,
   capture.Capture.save,
-  capture.Capture.update_tally,
+  capture.Capture.record_tally_mark,
 ]
 
 claim never uses files except [
@@ -51,6 +52,7 @@ claim never uses files except [
   capture.Capture.update_tally,
   wal.open_blocking,
   wal.BlockingLog.checkpoint_if_due,
+  versions.give_tally,
   tally.open,
   votes.prepare,
 ]

@@ -32,13 +32,11 @@ pub fn read(folder: Path) -> Int? {
   decode(contents) else 0
 }
 
+pub fn is_whole(home: Home) -> Bool { home.handle.stat(home.resolve(name))?.size == encode(0).size }
+
 pub type Tally { file: io.File }
 
-// Makes one for a capture that's from before there were tallies.
-pub fn open(home: Home) -> Tally {
-  if home.handle.stat(home.resolve(name))?.size != encode(0).size { create(home) }
-  Tally { file: home.open_to_write(name) }
-}
+pub fn open(home: Home) -> Tally { Tally { file: home.open_to_write(name) } }
 
 // Falling behind is safe, so a failure mustn't waste the attempt that has just been paid for.
 pub fn Tally.set(self, count: Size) {
