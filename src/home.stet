@@ -43,13 +43,39 @@ pub fn blaming_moves<T: Owned, E>(folder: Path, work: fn() -> T fails E) -> T {
 }
 
 pub fn Home.open_to_write(self, name: Literal, create: Bool = true) -> io.File {
-  claim if succeeds { result.name == @handle.name_of(name) }
+  // It opens nothing but what the name leads to.
+  claim before io.Folder.open_to_write(within, target, creates, _, _) {
+    within.name == @handle.name and @leads_to(name, target) and creates == create
+  }
 
-  io.File.of(@handle.open_to_write(@resolve(name), create).into_handle(), @handle.name_of(name))
+  claim never uses files except [files.read, io.Folder.open_to_write]
+
+  // It returns that very file, under the name that was asked for.
+  claim if succeeds {
+    result.name == @handle.name_of(name)
+      and any io.Folder.open_to_write(_, _, _, _, _) returned file {
+        identical(file.handle, result.handle)
+      }
+  }
+
+  // A file that's opened through a link has its target's name. We give it the link's, since that's
+  // the one that our messages and our callers' claims know it by.
+  file = @handle.open_to_write(@resolve(name), create)
+  io.File.of(file.into_handle(), @handle.name_of(name))
 }
 
 // Makes the subfolder if it's missing.
 pub fn Home.subfolder(self, name: Literal) -> io.Folder {
+  claim before io.Folder.make_folders(within, target, _, _) {
+    within.name == @handle.name and @leads_to(name, target)
+  }
+
+  claim if succeeds {
+    any io.Folder.subfolder(within, target) returned opened {
+      within.name == @handle.name and @leads_to(name, target) and identical(opened, result)
+    }
+  }
+
   resolved = @resolve(name)
   @handle.make_folders(resolved)
   @handle.subfolder(resolved)
@@ -62,6 +88,13 @@ pub fn Home.resolve(self, name: Literal) -> Text {
   (top, target) = (io.real_path(@path), io.real_path("{@path}/{name}"))
   @check_in_place()
   target.strip_prefix("{top}/") else fail @handle.error(name, :denied)
+}
+
+// A name leads to itself, unless it was seen to be a link. Where a link leads is only tested.
+spec fn Home.leads_to(self, name: Str, target: Str) -> Bool {
+  target == name or any io.Folder.stat(within, asked) returned found {
+    within.name == @handle.name and asked == name and found is some(entry) and entry.kind is :link
+  }
 }
 
 // Returns none if the file is missing.

@@ -1,9 +1,8 @@
-// These tests move a capture's folder while the real main is running in it.
 import bytes
 import file_details
 import io
 import sim
-import server/scenarios { read_file, run_command }
+import server/scenarios { read_file, run_command, write_file }
 import server/wal
 import ./fake_drive { Drive, FakeDrive }
 import ./inspection { inspect }
@@ -95,5 +94,19 @@ test "whenever its name is given to another capture, a command changes only its 
       or (result.exit_code == 1 and result.stderr.lines().last()?.contains("moved") == true)
     expect run_command("capture a --reader drive ..").exit_code == 0
     expect read_file("a/image") == "<00><01>"
+  })
+}
+
+test "a file that's opened through a link is its target, and has the link's name" with scenarios {
+  with_machine(() => {
+    write_file("t/target", "old")
+    name = on_disk(() => {
+      file_details.make_symlink("target", "t/link")
+      file = Home.open("t").open_to_write("link")
+      file.write_at(0, "new")
+      copy file.name
+    })
+
+    expect name == "t/link" and read_file("t/target") == "new"
   })
 }
