@@ -75,7 +75,8 @@ pub fn open(folder: Path) -> Capture {
   shape = inspect(folder).tape
 
   recover(home, lock) catch e {
-    room.check_size_limit(folder, shape, 0)  // If that may be to blame, the user has to hear of it.
+    // If the limit on file size may be to blame, the user has to hear of it.
+    room.check_size_limit_for_saving(folder, shape)
     fail e
   }
 }

@@ -88,7 +88,7 @@ pub fn choose(folder: Path, range: BlockRange?, wish: Wish) -> List<Text> {
     check_settable(target.home, target.ledger, block, wish)
   }
 
-  room.check_size_limit(folder, target.ledger.tape, 0)
+  room.check_size_limit_for_saving(folder, target.ledger.tape)
 
   var lines = List<Text>()
   for batch in blocks.chunks(capture.batch_bytes.ceil_div(target.ledger.tape.block_size)) {
@@ -113,21 +113,24 @@ fn blocks_to_set(state: Ledger, range: BlockRange?) -> List<Int> {
   })
 }
 
+// Any readings at all will give a vote or a latest one, so only a number can be lacking.
 fn check_settable(home: Home, state: Ledger, block: Int, wish: Wish) {
   claim if succeeds {
     any image.check_replaceable(_, _, span) returned _ { span.first == block }
   }
 
   found = kept_readings.load(home.path, state, block)
-  if wish is :numbered(_) { _ = choice_for(block, found, wish) }
+  if wish is :numbered(attempt) and found.from_attempt(attempt) is none {
+    fail Refusal.lacks_reading(block)
+  }
+
   image.check_replaceable(home, state, Span { first: block, count: 1 })
 }
 
 fn choice_for(block: Int, found: Readings, wish: Wish) -> Choice {
   match wish {
     :numbered(attempt) => {
-      reading = found.kept.first_where(kept => kept.attempt == attempt)
-        else fail Refusal.lacks_reading(block)
+      reading = found.from_attempt(attempt) else fail Refusal.lacks_reading(block)
       Choice { block, source: :numbered(reading.attempt), bytes: reading.bytes }
     }
     :vote => Choice {

@@ -37,24 +37,35 @@ claim never uses capture.Capture.record except [
 ]
 
 claim never uses files except [
+  // These change no file's bytes.
   files.read,
-  exec.run_streaming,
   io.File.sync,
-  setup.create,
   home.Home.open,
   home.Home.lock,
-  image.make,
+
+  // The claims on Reader.read say what this runs.
+  exec.run_streaming,
+
+  // The claims on capture.open say when the journal may be opened.
+  wal.open_blocking,
+
+  // Ledger.snapshot claims that it forgets nothing, and capture.tests compacts under faults.
+  wal.BlockingLog.checkpoint_if_due,
+
+  // Each of these has claims of its own about what it may change.
+  capture.Capture.record,
+  capture.Capture.update_tally,
+  capture.write_unsaved,
   fresh_copy.replace_image,
   fresh_copy.discard,
   image.check_replaceable,
-  capture.write_unsaved,
-  capture.Capture.record,
-  capture.Capture.update_tally,
-  wal.open_blocking,
-  wal.BlockingLog.checkpoint_if_due,
-  versions.give_tally,
-  tally.open,
   votes.prepare,
+
+  // These are only tested.
+  setup.create,         // setup.tests
+  image.make,           // image.tests
+  versions.give_tally,  // versions.tests
+  tally.open,           // inspection.tests and versions.tests
 ]
 
 // A path may come to mean another capture, so only the journal changes a file by its path. Any

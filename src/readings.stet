@@ -23,6 +23,10 @@ fn Readings.block_size(self) -> Size { @kept[0].bytes.size }
 
 pub fn Readings.latest(self) -> read Kept { @kept[@kept.size - 1] }
 
+pub fn Readings.from_attempt(self, attempt: Int) -> read Kept? {
+  @kept.first_where(reading => reading.attempt == attempt)
+}
+
 pub fn Readings.vote(self) -> List<u8> {
   claim result.size == @block_size()
   claim every at in 0..result.size { wins(result[at], @kept.map(reading => reading.bytes[at])) }

@@ -37,7 +37,7 @@ pub fn check_free_space(lock: io.Lock, span: Span, block_size: BlockSize) {
 }
 
 // No write may go past the limit on file size, even in an image that's already that long.
-pub fn check_size_limit(folder: Path, shape: Tape, readings: Int) {
+pub fn check_size_limit(folder: Path, shape: Tape, new_readings: Int) {
   limit = match Process.resource_limit(:file_size) {
     :ok(soft, _) => soft
     :failed(reason) => fail reason
@@ -46,11 +46,16 @@ pub fn check_size_limit(folder: Path, shape: Tape, readings: Int) {
   if limit == unix.unlimited { return }
 
   // The journal counts twice, since a snapshot can be longer than the records that it replaces.
-  var journal_size = room_for(readings, shape.block_size)
+  var journal_size = room_for(new_readings, shape.block_size)
   for number in 0..=1 {
     journal_size += 2 * io.open(map_files.path(folder, number)).size()
   }
 
   needed = max(shape.size(), journal_size)
   if limit < needed { fail SizeLimited { limit, needed } }
+}
+
+// Recovering and choosing read nothing from the tape, but still write to the image and the journal.
+pub fn check_size_limit_for_saving(folder: Path, shape: Tape) {
+  check_size_limit(folder, shape, new_readings: 0)
 }
