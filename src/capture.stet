@@ -113,6 +113,7 @@ fn recover(take home: Home, take lock: io.Lock) -> Capture {
 
 fn Capture.record_tally_mark(edit self) {
   claim before Capture.record(_, record) { record is :chosen(choices) and choices.is_empty() }
+  claim @ledger.is_syncing == (old @ledger).is_syncing and @ledger.tape == (old @ledger).tape
 
   @record(versions.tally_mark())
 }

@@ -52,7 +52,7 @@ claim never uses files except [
   // Ledger.snapshot claims that it forgets nothing, and capture.tests compacts under faults.
   wal.BlockingLog.checkpoint_if_due,
 
-  // Each of these has claims of its own about what it may change.
+  // Each of these has claims of its own, at the top of its body.
   capture.Capture.record,
   capture.Capture.update_tally,
   capture.write_unsaved,
