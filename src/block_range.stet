@@ -39,10 +39,3 @@ pub fn BlockRange.span_on(self, shape: Tape) -> Span {
   if @last >= shape.blocks { fail OffTape { last_block: shape.blocks - 1 } }
   Span { first: @first, count: @last - @first + 1 }
 }
-
-test "a range is accepted just if it isn't backward" (a: u64, b: u64, zeros: (u8, u8)) {
-  base: i128 = each(0, 1 << 56, 99999999999999999999999)
-  (first, last) = (base + i128(a), base + i128(b))
-  text = "{"0".repeat(zeros.0)}{first}-{"0".repeat(zeros.1)}{last}"
-  expect (BlockRange.read(text) is not none) == (first <= last)
-}

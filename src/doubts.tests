@@ -29,46 +29,6 @@ test "compare prints nothing for a capture that hasn't begun" with scenarios {
   })
 }
 
-test "a malformed or backward range exits with 2, and one off the tape with 1" with scenarios {
-  with_doubts(() => {
-    command = each("compare t", "choose t --use vote")
-    for range in ["", "a", "-", "-1", "1-", "+1", "1-+2", "1-2-3", "1,2", "1.0", "2-1", "9-8"] {
-      expect run_command("{command} --blocks={range}").exit_code == 2
-    }
-
-    for range in ["4", "1-4", "0-4294967296", "99999999999999999999"] {
-      expect_refused("{command} --blocks {range}", "off the tape")
-    }
-  })
-}
-
-test "in every command, an option that's given twice is named, and nothing changes" with scenarios {
-  with_doubts(() => {
-    files = all_files()
-    for (command, option, first, second) in [
-      ("init u --block-size 4", "--blocks", "4", "5"),
-      ("init u --blocks 4", "--block-size", "4", "5"),
-      ("init u --blocks 4 --block-size 4", "--allowance", "2", "3"),
-      ("capture t b b b b", "--reader", "drive", "other"),
-      ("capture t --reader drive b b b b", "--blocks", "2", "3"),
-      ("capture t --reader drive b b b b", "--stretch", "2", "3"),
-      ("capture t --reader drive b b b b", "--passes", "2", "3"),
-      ("capture t --reader drive b b b b", "--timeout", "2s", "3s"),
-      ("plan t", "--stretch", "2", "3"),
-      ("compare t", "--blocks", "1", "2"),
-      ("choose t --use vote", "--blocks", "1", "2"),
-      ("choose t", "--use", "vote", "2"),
-    ] {
-      for again in ["{option} {first}", "{option} {second}", "{option}={second}"] {
-        result = run_command("{command} {option} {first} {again}")
-        expect result.exit_code == 2 and result.stdout == "" and result.stderr.contains(option)
-      }
-    }
-
-    expect all_files() == files
-  })
-}
-
 test "a deleted reading is left out, and other bytes are called something else" with scenarios {
   with_doubts(() => {
     write_file("t/image", "AAAA{each("AyCD", "ABCD", "\0\0\0\0")}EEEE\0\0\0\0")

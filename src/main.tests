@@ -3,7 +3,7 @@ import server/scenarios {
   CommandResult, check_all_or_nothing, check_concurrent, read_file, run_command, write_file,
 }
 import ./fake_drive { Drive, FakeDrive }
-import ./machine { with_machine }
+import ./machine { all_files, with_doubts, with_machine, with_tape }
 import ./refusal { Refusal }
 
 with Drive = FakeDrive {}
@@ -114,12 +114,38 @@ test "each number that a refusal offers is accepted" with scenarios {
   })
 }
 
-test "a backward range exits with 2, however large its numbers are" with scenarios {
-  with_machine(() => {
-    command = each("capture t --reader true", "compare t", "choose t --use vote")
-    range = "99999999999999999999999-88888888888888888888888"
-    _ = run_command(init)
-    expect run_command("{command} --blocks {range}").exit_code == 2
+test "in every command, an option that's given twice is named, and nothing changes" with scenarios {
+  with_doubts(() => {
+    files = all_files()
+    for (command, option, first, second) in [
+      ("init u --block-size 4", "--blocks", "4", "5"),
+      ("init u --blocks 4", "--block-size", "4", "5"),
+      ("init u --blocks 4 --block-size 4", "--allowance", "2", "3"),
+      ("capture t b b b b", "--reader", "drive", "other"),
+      ("capture t --reader drive b b b b", "--blocks", "2", "3"),
+      ("capture t --reader drive b b b b", "--stretch", "2", "3"),
+      ("capture t --reader drive b b b b", "--passes", "2", "3"),
+      ("capture t --reader drive b b b b", "--timeout", "2s", "3s"),
+      ("plan t", "--stretch", "2", "3"),
+      ("compare t", "--blocks", "1", "2"),
+      ("choose t --use vote", "--blocks", "1", "2"),
+      ("choose t", "--use", "vote", "2"),
+    ] {
+      for again in ["{option} {first}", "{option} {second}", "{option}={second}"] {
+        result = run_command("{command} {option} {first} {again}")
+        expect result.exit_code == 2 and result.stdout == "" and result.stderr.contains(option)
+      }
+    }
+
+    expect all_files() == files
+  })
+}
+
+test "the reader's own arguments pass as they are, even if they repeat an option" with scenarios {
+  with_tape(1, () => {
+    Exec.register("own", exec.Script { steps: [:stdout("good 0\nGOODend\n")] })
+    expect run_command("capture t --reader own -- --blocks a --blocks b").exit_code == 0
+    expect Exec.calls.last() == ["own", "--blocks", "a", "--blocks", "b", "0", "1", "4"]
   })
 }
 

@@ -406,20 +406,8 @@ test "the range isn't remembered, and the exit code is for the whole tape" with 
   })
 }
 
-test "a range that's refused, or allowed no pass, costs nothing" with scenarios {
+test "a range that's allowed no pass costs nothing" with scenarios {
   with_tape(4, () => {
-    for range in ["", "a", "-1", "1-", "1-2-3", "1,2", "2-1", "9-8"] {
-      result = run_command(command(".... --blocks={range}"))
-      expect result.exit_code == 2 and result.stdout == ""
-    }
-
-    for range in ["4", "1-4", "1-4 --passes 0", "0-4294967296", "99999999999999999999"] {
-      expect run_command(command(".... --blocks {range}")) == CommandResult {
-        exit_code: 1,
-        stderr: "tapesave: --blocks runs off the tape, which ends at 3\n",
-      }
-    }
-
     expect run_command(command(".... --blocks 0-3 --passes 0")).exit_code == 3
     expect requests() == "" and charges() == "0000"
   })

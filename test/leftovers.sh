@@ -24,15 +24,11 @@ check 1 'exited with 7' "$PROGRAM" capture reel --blocks 64-66 --reader sh -- br
 check 0 'confirmed  1/4       0-64' "$PROGRAM" report reel
 check 0 'missing    1/4       65-66' "$PROGRAM" report reel
 
-echo "an option can't be given twice, but the reader's own arguments pass as they are"
+echo "so are those that arrive after it has succeeded"
 cat > late.sh <<'END'
-[ "$1 $2 $3 $4" = '--blocks a --blocks b' ] || exit 9
-shift 4
 (sleep 0.3; for b in $(seq $1 $(($1 + $2 - 1))); do printf 'good %d\n%0512dend\n' $b 0; done) &
 END
-check 2 --blocks "$PROGRAM" capture reel --blocks 67 --blocks 69 --reader bash -- logs.sh
-check 0 'missing    0/4       67-69' "$PROGRAM" report reel
-check 0 '70 confirmed' "$PROGRAM" capture reel --reader sh -- late.sh --blocks a --blocks b
+check 0 '70 confirmed' "$PROGRAM" capture reel --reader sh -- late.sh
 
 # Runs a case in the background, in a folder that has a capture of one block. `./give N` prints that
 # block after N seconds.

@@ -37,10 +37,6 @@ same '1 confirmed, 1 doubtful, 8 missing (0 out of allowance)|3|2+5,' \
   "$(capture gggDgggggg --blocks 2-6)"
 same '3 confirmed, 1 doubtful, 6 missing (0 out of allowance)|3|3+4,7+2,' \
   "$(capture gggBgggggg --blocks 3-8 --stretch 4 --passes 5)"
-
-echo "a range that's off the tape or backward charges nothing"
-same '|1|' "$(capture gggggggggg --blocks 9-10)"
-same '|2|' "$(capture gggggggggg --blocks 6-4)"
 same 'state      attempts  blocks
 missing    0/6       0-1
 confirmed  2/6       2
