@@ -51,6 +51,5 @@ check 0 '1: readings' "$PROGRAM" choose wide --use vote
 cmp source wide/image
 
 echo "a limit on file size that's below the image's is named, and tears no block"
-choose_under() (ulimit -f $(($1 / 512)) && "$PROGRAM" choose wide --use 1)
-check 1 limit choose_under $((24 << 20))
+check 1 limit under_size_limit $((24 << 20)) "$PROGRAM" choose wide --use 1
 cmp source wide/image

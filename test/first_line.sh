@@ -3,6 +3,11 @@
 set -eu
 . "$(dirname "$0")/helpers"
 
+echo "a mistyped reader costs nothing"
+"$PROGRAM" init whole --blocks 40 --block-size 512
+check 1 "the reader can't be run" "$PROGRAM" capture whole --reader ./nothing
+check 0 'missing    0/4       0-39' "$PROGRAM" report whole
+
 echo "a script with Windows line endings, or with no #! line, costs nothing"
 cat > first.sh <<'END'
 printf 'good 0\nAAend\nbad 1\n'

@@ -1,3 +1,5 @@
+dd_reader=$(cd "$(dirname "$0")/../readers" && pwd)/dd.sh
+
 # Runs a command, keeps what it prints in the file out, and checks its exit code and some text.
 check() {
   expected_code=$1 text=$2
@@ -9,6 +11,9 @@ check() {
     exit 1
   fi
 }
+
+# Runs a command under a limit on file size, which is given in bytes.
+under_size_limit() (ulimit -f $(($1 / 512)) && shift && "$@")
 
 eventually() {
   for _ in $(seq 600); do

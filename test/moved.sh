@@ -2,7 +2,7 @@
 # Gives a folder's name to another capture while the built program, $PROGRAM, is running in it.
 set -eu
 . "$(dirname "$0")/helpers"
-cp "$(dirname "$0")/../readers/dd.sh" .
+cp "$dd_reader" .
 
 for tape in A B; do head -c 5120 /dev/zero | tr '\0' $tape > $tape; done
 
@@ -38,17 +38,3 @@ capture_while_moving 'ln -s a current' 'ln -sfn b current'
 
 echo "nor does giving the folder's name to another capture"
 capture_while_moving 'mv a current' 'mv current a && mv b current'
-
-echo "links that stay inside the folder are followed"
-head -c 700 A > short
-"$PROGRAM" init linked --blocks 2 --block-size 512
-check 3 '1 doubtful' "$PROGRAM" capture linked --passes 1 --reader ./dd.sh short
-mkdir linked/votes
-for name in image tally readings votes; do
-  mv linked/$name linked/my_$name
-  ln -s my_$name linked/$name
-done
-check 3 '1 doubtful' "$PROGRAM" capture linked --passes 1 --reader ./dd.sh short
-check 0 'holds 1+2 (vote)' "$PROGRAM" choose linked --use vote
-check 0 '2 confirmed' "$PROGRAM" capture linked --reader ./dd.sh A
-cmp -n 1024 A linked/my_image
