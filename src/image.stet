@@ -57,6 +57,7 @@ pub fn check_replaceable(home: Home, state: Ledger, span: Span) {
   }
 }
 
+// Whether the image or its copy, whichever has this name, has been synced.
 pub spec fn is_synced(full_name: Str) -> Bool {
   any io.File.sync(file) returned _ { file.name == full_name }
 }

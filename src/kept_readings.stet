@@ -54,6 +54,7 @@ pub fn load(folder: Path, state: Ledger, block: Int) -> Readings {
   Readings { kept }
 }
 
+// Whether any of the block's files has just these bytes.
 pub fn has(folder: Path, block: Int, attempts: Int, held: [u8]) -> Bool {
   for attempt in reverse 1..=attempts {
     if contents_of(file_path(folder, block, attempt)) is some(kept) and kept == held { return true }
@@ -78,15 +79,14 @@ pub fn save(home: Home, reading: Reading, attempt: u8) {
 
   subfolder = home.subfolder(name)
   file = file_name(reading.block, attempt)
-  has_other_bytes = (subfolder.read(file)
-      != reading.bytes) catch io.Error { reason: :missing, .. } {
-    false
-  }
-
-  if has_other_bytes {
+  if has_other_bytes(subfolder, file, reading.bytes) {
     fail NameTaken { file: file_path(home.path, reading.block, attempt) }
   }
 
   // If an interrupted save left the same bytes there, their name may not be synced yet.
   subfolder.save(file, reading.bytes)
+}
+
+fn has_other_bytes(subfolder: io.Folder, file: Str, bytes: [u8]) -> Bool {
+  (subfolder.read(file) != bytes) catch io.Error { reason: :missing, .. } { false }
 }
