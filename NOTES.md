@@ -27,70 +27,71 @@
 16. Two readers never run at once for one capture. What a reader started counts as part of it.
 
 ## Other rules
-- Only the reader vouches for a block. Doubtful readings that agree don't confirm it, since a drive
-  can return the same wrong bytes every time.
-- The map holds no checksums.
-- The allowance is the same for every block, and is fixed when the capture is set up.
+These are the ones that neither SPEC.md nor README.md gives.
+
+### Planning
 - A tape has one block size and a known length. Anything else, such as file marks, is left to the
   reader.
-- A map that has been cut short stays refused, since nobody knows what the tape has been through.
-  `printf '%017d\n' 0 0 > tally` overrides that, and forgets the attempts that were lost, which
-  gives up rule 2. What they saved isn't written over, unless the user blanks it (see README.md).
-- Without `--blocks`, only the pass over easy stretches asks for several blocks at once, and only for
-  blocks that have never been charged. With an allowance of 1, every block is asked for alone.
+- Without `--blocks`, only the pass over easy stretches asks for several blocks at once. With an
+  allowance of 1, every block is asked for alone.
 - That pass skips the stretch that begins at a bad or doubtful block, up to the next confirmed one.
 - Retries take the blocks with the fewest attempts first.
-- `capture --blocks` passes over blocks that are confirmed or out of allowance. If that leaves none,
-  it starts no reader, and prints the totals as usual.
-- A range that runs off the tape is refused even with `--passes 0`. As with `choose`, what a crash
-  left in the journal is saved first.
-- An attempt that a crash interrupts stays charged. Its readings that had reached the journal are
-  saved by the next `capture`, even with `--passes 0`, and aren't read again.
-- The reader is checked before each attempt, as README.md says. Its `#!` line is read as Linux reads
-  it: the interpreter's name has to end within 256 bytes, and isn't looked for on the PATH.
-- If a reader fails, the whole blocks that it had printed are saved. Part of a block is dropped.
+- If a range has no block to read, `capture` starts no reader, and prints the totals as usual.
+
+### Checks before a charge or a choice
 - No attempt is charged unless the disk has room for the most that its readings could take: four
   times their size, 8 KiB a block and 1 MiB. A disk that doesn't give its free space isn't checked.
 - Under a limit on file size, no attempt is charged unless one file could hold the whole image, and
   could hold that much room plus twice the map. `choose` needs the same, with 1 MiB as its room.
-- No block is charged unless its bytes in the image are all zeros, or match one of its files in
-  readings/ or its vote. Otherwise `capture` stops there, as it does if it may not write the image.
-  An image is only resized if it's empty.
+- No attempt is charged unless the image may be written, and no vote is chosen unless its file in
+  votes/ may be.
+- A reader's `#!` line is read as Linux reads it: the interpreter's name has to end within 256 bytes,
+  and isn't looked for on the PATH.
+
+### Readers and readings
+- Doubtful readings that agree don't confirm a block, since a drive can return the same wrong bytes
+  every time.
+- If a reader fails, the whole blocks that it had printed are saved. Part of a block is dropped.
 - A reader that's killed by a signal has exited too, so what it started gets its 10 s. Being stopped
   after those is no failure in itself: the attempt is judged by the reader's exit and the output.
 - A reader that times out or outlives the tool gets SIGTERM, and SIGKILL 10 s later. The folder
   stays locked until it's gone. `plan`, `report` and `compare` need no lock.
-- If a run ends while it's syncing the image, the next one first makes a fresh copy of the image,
-  and needs disk space for that. Each 4096-byte page of zeros is a hole in the copy.
-- `init` refuses a folder that already has a map, or anything named image, image.new, readings, votes
-  or tally, apart from a tally of 0. A lone map.0 or map.1 counts as a map, unless it's empty.
-- If such a folder has no record to read, the other commands call it an unfinished copy,
-  and change nothing. They advise `init` only for a folder that has none of those things.
-- The other commands refuse a map that has fewer records than its tally, or whose tally
-  is missing or has the wrong size, and change nothing. One that's just illegible counts as 0, until
-  `capture` or `choose` mends it.
-- A capture that was set up before there were tallies gets one at its next `capture` or `choose`.
-  From then on its loss is noticed, and versions that have no `choose` refuse the folder.
 - If a doubtful reading's name in readings/ is taken by other bytes, `capture` stops until that file
   is moved aside. The reading waits in the journal.
-- If its folder's name comes to mean something else, `capture` or `choose` exits with 1 and says
-  "moved", unless it had nothing more to record. The original goes on under whatever name it has.
-- image, tally, readings/ and votes/ may be links, but are only written through ones that stay inside
-  the folder.
-- The map takes up to two bytes of memory for each block, and `plan` twice that. A choice adds a
-  small entry, whatever the block's size. `compare` and `choose` hold all of one block's readings.
-- A chosen block stays doubtful, and is reported, planned and retried like any other. A later
-  doubtful reading is kept but isn't written to the image, even if the user has blanked the block.
-- A block's vote is the bytes that `choose` last counted for it, for as long as that's its choice.
-  Neither a later reading nor a deleted one changes those bytes, or the attempts that its line names.
-- If a reading that was chosen by number is deleted, its block `holds something else`. The image may
-  then have the only copy, so `capture` and `choose` stop there, as for a deleted latest reading.
+
+### Recovery
+- Readings and choices that had reached the journal are saved by the next `capture` or `choose`, and
+  the tape isn't read again for them. That comes first, even with `--passes 0` or a range that runs
+  off the tape.
+- Until then, or beside a run that's saving, `compare` may say `holds something else`. It warns on
+  standard error if the journal has anything waiting.
+- Each 4096-byte page of zeros is a hole in recovery's copy of the image.
+
+### The folder
+- `init` refuses a folder that already has a map, or anything named image, image.new, readings, votes
+  or tally, apart from a tally of 0. A lone map.0 or map.1 counts as a map, unless it's empty. The
+  other commands advise `init` only for a folder that has none of those things.
+- They call any other folder an unfinished copy, and change nothing, if it has no record to read, if
+  its map has fewer records than its tally, or if its tally is missing or has the wrong size. A tally
+  that's just illegible counts as 0, and a capture from before tallies needs none. In both cases the
+  next `capture` or `choose` writes a true one, whose loss is then noticed.
+- An image is only resized if it's empty.
+
+### Choices
+- A later doubtful reading of a chosen block isn't written to the image even if the user has blanked
+  the block.
+- Deleting a reading changes neither the bytes of a vote that stands, nor the attempts that its line
+  names.
+- If a reading that was chosen by number is deleted, its block `holds something else`.
+- When `compare` or `choose` refuses a block, it prints no line for any.
+
+### The command line
 - An option that's given twice is named and refused even if its values agree, and nothing changes.
   The reader's arguments, after `--`, pass as they are.
 - A number in `--blocks` or `--use` is just digits. However large it is, it isn't malformed, and a
   backward range still exits with 2.
-- A vote isn't chosen unless its file in votes/ may be written.
-- When `compare` or `choose` refuses a block, it prints no line for any.
-- If a crash or a failing disk stops `choose`, the choices that had reached the journal are finished
-  by the next `capture` or `choose`. Until then, or beside a run that's saving, `compare` may say
-  `holds something else`. It warns on standard error if the journal has anything waiting.
+- A range that runs off the tape is refused even with `--passes 0`.
+
+### Memory
+- The map takes up to two bytes of memory for each block, and `plan` twice that. A choice adds a
+  small entry, whatever the block's size. `compare` and `choose` hold all of one block's readings.
