@@ -1,7 +1,7 @@
 // These tests run the real main on a simulated machine.
 import server/scenarios {
-  CommandResult, check_concurrent, main_host, power_loss, read_file, remove_file, run_command,
-  start_command, wait, write_file,
+  check_concurrent, power_loss, read_file, remove_file, run_command, start_command, wait,
+  write_file,
 }
 import ./fake_drive { Drive, FakeDrive }
 import ./machine { all_files, capture_pass, expect_refused, printed, with_doubts }
